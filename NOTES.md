@@ -1,0 +1,15 @@
+# Notes
+
+## Open questions
+- **How does a pick leave the list?** The spec doesn't say. Here staff report how many cases they've put on the shelf, and the pick shrinks by that many. A pick can't be reserved, so two people can set off with the same one. The second to report it is refused.
+- **Do scanners hold counts back while they're offline?** Here the count that arrives last is taken as the truth. One that was made before a restock and first arrives after it would ask for those cases again. If that happens, counts need to carry the time that they were made.
+- **Can a product be on two shelves?** Here it has one, and the service runs one store.
+
+## Rules that must always hold
+1. What I bring out fits: the counted units, plus the picked cases times the pack size, never exceed the facing capacity.
+2. I'm only asked for whole cases, and never a negative number of them.
+3. If a case fits in the gap, at least one is picked.
+4. A count above capacity is flagged, and picks nothing.
+5. A gap is filled once: cases that have been put out aren't asked for again, and counts never add up.
+6. A count or a restock that was acknowledged isn't lost, and the backroom's screen hears of it.
+7. Only a manager changes products, staff and scanners. Someone who has left, or a scanner that's been revoked, can't get in.
