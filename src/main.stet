@@ -1,0 +1,53 @@
+// Turns shelf counts into the backroom's pick list. NOTES.md has the rules that must always hold,
+// and README.md has the settings and the routes.
+
+import cores
+import settings
+import system
+import server/auth
+import server/config
+import server/http
+import server/members
+import server/saved_state
+import ./accounts
+import ./products
+import ./state { database, manager_role }
+
+// Only a manager adds people, so nobody can take a stranger's address as their name.
+const store_options = saved_state.Options { members: members.Options { names: :emails } }
+
+fn add_routes(edit router: http.Router<Text>) {
+  accounts.add_routes(edit router)
+  products.add_routes(edit router)
+  router.health("/healthz", () => true)
+}
+
+fn sign_in(request: http.SignInRequest) -> auth.SignIn<Text> {
+  members.identify_caller(request, database.members())
+}
+
+pub fn main() {
+  system.private_file_modes()  // so that this machine's other users can't read what it saves
+  host = settings.host("HOST") else "127.0.0.1"
+  port = settings.port("PORT") else 8080
+
+  // The library's `Staff` callers are this store's managers.
+  http_config = http.Config { max_body: 65_536, staff_role: manager_role, logged_params: ["sku"] }
+
+  // Check the settings first, since opening the data may upgrade it, and that can't be undone.
+  http_config.validate(host)
+  with saved_state.Store = database.open(store_options) {
+    members.add_admin_from_env("MANAGER_EMAIL", "MANAGER_PASSWORD", database, role: manager_role)
+    cores.each(config.core_count(port), _ => {
+      http.serve(
+        host,
+        port,
+        http_config,
+        sign_in,
+        http.coded_errors,
+        add_routes,
+        store: database.upkeep(),
+      )
+    })
+  }
+}

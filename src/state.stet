@@ -1,0 +1,28 @@
+// The stored data, and the rules that every change to it has to follow.
+import server/saved_state { Tx }
+import server/store
+import ./shelf { Shelf }
+
+pub const manager_role = 1
+
+// The code that a scanner reads from a shelf's label.
+pub type Sku = Text where 1 <= it.size <= 64 and it.bytes.all(byte => is_sku_byte(byte))
+
+fn is_sku_byte(byte: u8) -> Bool { byte.is_letter() or byte.is_digit() or byte is '-' | '_' }
+
+pub type State { pub shelves: store.Table<Text, Shelf> = store.Table() }  // by SKU
+pub State is store.Tables
+
+pub const database = saved_state.Database<State>.new()
+
+pub State is saved_state.Stored {
+  keeps_members = true
+
+  fn rules(before: State, after: State, edit tx: Tx) {
+    State { shelves } = after  // A new table won't compile until it's listed here.
+
+    same_products =
+      shelves.all_changes(before.shelves, (_, was, now) => was?.product == now?.product)
+    tx.guard_rule("only a manager changes a product", same_products or tx.role >= manager_role)
+  }
+}
