@@ -2,7 +2,8 @@
 import json
 import server/http { Request, Response, Staff }
 import server/verbs { Verbs }
-import ./shelf { Location, PackSize, Product, ProductName, Shelf, Units }
+import ./picking { PackSize, Units }
+import ./shelf { Location, Product, ProductName, Shelf }
 import ./state { database, Sku }
 import ./views
 

@@ -1,7 +1,5 @@
 // A product's place on the shelf.
-
-pub type Units = Int where 0 <= it
-pub type PackSize = Int where 1 <= it
+import ./picking { PackSize, Units }
 
 pub type ProductName = Text where not it.is_blank() and it.char_count() <= 200
 pub type Location = Text where it.char_count() <= 100
