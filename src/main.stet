@@ -7,18 +7,23 @@ import system
 import server/auth
 import server/config
 import server/http
+import server/mail
 import server/members
 import server/saved_state
+import ./account_mail
 import ./accounts
 import ./products
+import ./staff
 import ./state { database, manager_role }
 
 // Only a manager adds people, so nobody can take a stranger's address as their name.
 const store_options = saved_state.Options { members: members.Options { names: :emails } }
 
-fn add_routes(edit router: http.Router<Text>) {
+fn add_routes(edit router: http.Router<Text>, mail_sender: Str) {
   accounts.add_routes(edit router)
   products.add_routes(edit router)
+  staff.add_routes(edit router)
+  router.background(() => account_mail.send_queued(mail_sender))
   router.health("/healthz", () => true)
 }
 
@@ -36,18 +41,22 @@ pub fn main() {
 
   // Check the settings first, since opening the data may upgrade it, and that can't be undone.
   http_config.validate(host)
+  mail_sender = account_mail.sender_from_settings()
+  _ = account_mail.relay_from_settings()  // Each core makes its own.
   with saved_state.Store = database.open(store_options) {
     members.add_admin_from_env("MANAGER_EMAIL", "MANAGER_PASSWORD", database, role: manager_role)
     cores.each(config.core_count(port), _ => {
-      http.serve(
-        host,
-        port,
-        http_config,
-        sign_in,
-        http.coded_errors,
-        add_routes,
-        store: database.upkeep(),
-      )
+      with mail.Transport = account_mail.relay_from_settings() {
+        http.serve(
+          host,
+          port,
+          http_config,
+          sign_in,
+          http.coded_errors,
+          router => add_routes(edit router, mail_sender),
+          store: database.upkeep(),
+        )
+      }
     })
   }
 }

@@ -1,9 +1,9 @@
 import server/scenarios { anonymous, kill, start }
-import ./scenes { log_in, save_product, with_server }
+import ./scenes { signed_in, save_product, with_server }
 
 test "a manager adds a product, and changes it after a crash" with scenarios {
   with_server(() => {
-    boss = log_in("boss")
+    boss = signed_in("boss")
     expect save_product(anonymous(), "beans", 30, 12).status() == 401
     expect save_product(boss, "beans", 30, 12).status() == 201
 
@@ -17,7 +17,7 @@ test "a manager adds a product, and changes it after a crash" with scenarios {
 
 test "a product that makes no sense is refused" with scenarios {
   with_server(() => {
-    boss = log_in("boss")
+    boss = signed_in("boss")
     expect save_product(boss, "beans", 30, 0).status() == 400
     expect save_product(boss, "beans", -1, 12).status() == 400
     expect save_product(boss, "be%20ans", 30, 12).status() == 404

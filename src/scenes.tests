@@ -1,20 +1,54 @@
 // Steps for the tests that run the real server on a simulated network, disk and clock.
 import json
-import server/scenarios { Reply, TestClient, anonymous, as_user }
+import server/scenarios {
+  Reply, TestClient, anonymous, as_user, becomes_true, checkpoint, last_as_reply,
+  mail_relay_address,
+}
 import ./main
 
 pub fn with_server(scene: fn()) {
-  settings: List<Text> = ["MANAGER_EMAIL=boss@example.com", "MANAGER_PASSWORD=boss password"]
+  settings: List<Text> = [
+    "MANAGER_EMAIL=boss@example.com",
+    "MANAGER_PASSWORD=boss password",
+    "MAIL_FROM=restock@example.com",
+    "SMTP={mail_relay_address("smtp")}",
+  ]
   scenarios.run(main.main, settings: settings, scene)
 }
 
 pub fn try_login(name: Str, password: Str) -> Reply {
-  body = json.object().put("name", "{name}@example.com").put("password", password)
+  body = json.object().put("email", "{name}@example.com").put("password", password)
   anonymous().post("/login", body.finish())
 }
 
-pub fn log_in(name: Str) -> TestClient {
+pub fn signed_in(name: Str) -> TestClient {
   as_user(name).with_login(try_login(name, "{name} password"))
+}
+
+pub fn address_of(name: Str) -> Text { json.object().put("email", "{name}@example.com").finish() }
+
+// Takes a step, and returns the code in the mail that it sends to this person.
+pub fn code_mailed_to(name: Str, step: fn()) -> Text {
+  since = checkpoint()
+  step()
+  expect becomes_true(20s, () => not since.outgoing_calls("MAIL {name}@example.com").is_empty())
+  mail = last_as_reply(since.outgoing_calls("MAIL {name}@example.com")).body
+  (mail.cut_text("Code:").1 else panic("the mail has no code")).trim()
+}
+
+pub fn invitation_for(manager: TestClient, name: Str) -> Text {
+  code_mailed_to(name, () => {
+    expect manager.post("/staff", address_of(name)).status() == 201
+  })
+}
+
+pub fn use_code(code: Str, password: Str) -> Reply {
+  anonymous().post("/reset", json.object().put("code", code).put("password", password).finish())
+}
+
+pub fn hire(manager: TestClient, name: Str) -> TestClient {
+  expect use_code(invitation_for(manager, name), "{name} password").status() == 204
+  signed_in(name)
 }
 
 pub fn save_product(

@@ -17,6 +17,7 @@ pub const database = saved_state.Database<State>.new()
 
 pub State is saved_state.Stored {
   keeps_members = true
+  keeps_jobs = true  // for mail that's waiting to be sent
 
   fn rules(before: State, after: State, edit tx: Tx) {
     State { shelves } = after  // A new table won't compile until it's listed here.

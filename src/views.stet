@@ -1,6 +1,20 @@
-// What clients are shown of a shelf.
+// What clients are shown, which is kept apart from what's stored.
 import json
+import server/members
 import ./shelf { Shelf }
+import ./state { manager_role }
+
+// `is_invited` means that they haven't chosen a password yet.
+pub data MemberView is json.Json { id: Text, email: Text, is_manager: Bool, is_invited: Bool }
+
+pub fn of_member(member: members.Member) -> MemberView {
+  MemberView {
+    id: member.id,
+    email: member.name,
+    is_manager: member.role >= manager_role,
+    is_invited: member.invited,
+  }
+}
 
 pub data ShelfView { sku: Text, name: Text, location: Text, capacity: Int, pack_size: Int }
 pub ShelfView is json.Json { writes_null = true }
