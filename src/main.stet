@@ -37,7 +37,11 @@ pub fn main() {
   port = settings.port("PORT") else 8080
 
   // The library's `Staff` callers are this store's managers.
-  http_config = http.Config { max_body: 65_536, staff_role: manager_role, logged_params: ["sku"] }
+  http_config = http.Config {
+    max_body: 65_536,
+    staff_role: manager_role,
+    logged_params: ["sku", "id"],
+  }
 
   // Check the settings first, since opening the data may upgrade it, and that can't be undone.
   http_config.validate(host)

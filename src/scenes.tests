@@ -25,6 +25,8 @@ pub fn signed_in(name: Str) -> TestClient {
   as_user(name).with_login(try_login(name, "{name} password"))
 }
 
+pub fn id_of(name: Str) -> Text { try_login(name, "{name} password").text_at("id") }
+
 pub fn address_of(name: Str) -> Text { json.object().put("email", "{name}@example.com").finish() }
 
 // Takes a step, and returns the code in the mail that it sends to this person.

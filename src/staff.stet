@@ -1,4 +1,5 @@
 // The routes with which a manager adds and removes people.
+import error
 import json
 import server/http { Created, Reply, Request, Response, Staff }
 import server/members
@@ -7,7 +8,17 @@ import server/verbs { Verbs }
 import ./state { database }
 import ./views
 
-pub fn add_routes(edit router: http.Router<Text>) { router.write("POST /staff", invite) }
+pub fn add_routes(edit router: http.Router<Text>) {
+  router.read("GET /staff", list)
+  router.write("POST /staff", invite)
+  router.write("DELETE /staff/:id", remove)
+}
+
+data StaffList is json.Json { staff: List<views.MemberView> }
+
+fn list(_: Staff<Text>) -> StaffList {
+  StaffList { staff: database.members().list().items.map(member => views.of_member(member)) }
+}
 
 data NewHire is json.Json { email: Text }
 
@@ -16,5 +27,18 @@ fn invite(manager: Staff<Text>, request: Request, hire: NewHire) -> Response {
   database.write(request, manager, (_, tx) => {
     member = password_reset.invite(edit tx, hire.email, members.as_staff(manager), database)
     Created(views.of_member(member)).respond()
+  })
+}
+
+// Managers leave too, and `members.as_staff` wouldn't let one remove another. Nobody may remove
+// themselves, so the store always keeps a manager.
+fn remove(manager: Staff<Text>, request: Request, id: Str) -> Response {
+  database.write(request, manager, (_, tx) => {
+    if id == tx.user_id {
+      fail error.conflict("Another manager has to remove you.", code: "self")
+    }
+
+    members.remove_account(edit tx, id, members.allowed_by_app(), database)
+    http.empty(204)
   })
 }

@@ -1,7 +1,8 @@
-import server/scenarios { day, power_loss, set_peer, start, wait }
+import tasks
+import server/scenarios { anonymous, day, kill, power_loss, set_peer, start, wait }
 import ./scenes {
-  address_of, use_code, code_mailed_to, hire, invitation_for, signed_in, save_product, try_login,
-  with_server,
+  address_of, id_of, use_code, code_mailed_to, hire, invitation_for, signed_in, save_product,
+  try_login, with_server,
 }
 
 test "a new hire chooses a password by mail, and isn't a manager" with scenarios {
@@ -38,5 +39,54 @@ test "an invitation outlasts a mail outage and a power loss" with scenarios {
     })
 
     expect use_code(code, "ann password").status() == 204
+  })
+}
+
+test "someone who has left can't get in by a session, a password or a code" with scenarios {
+  with_server(() => {
+    boss = signed_in("boss")
+    ann = hire(boss, "ann")
+    id = id_of("ann")
+    code = code_mailed_to("ann", () => { _ = anonymous().post("/forgot", address_of("ann")) })
+    expect ann.delete("/staff/{id_of("boss")}").status() == 403
+    expect boss.get("/staff").text_at("staff.1.email") == "ann@example.com"
+
+    expect boss.delete("/staff/{id}").status() == 204
+    expect boss.delete("/staff/{id}").status() == 404
+    expect boss.get("/staff").int_at("staff.size") == 1
+    expect ann.post("/logout", "").status() == 401
+    expect try_login("ann", "ann password").status() == 401
+    expect use_code(code, "a newer password").status() == 403
+
+    // She can be hired again.
+    expect hire(boss, "ann").post("/logout", "").status() == 204
+  })
+}
+
+test "removing someone who never accepted ends their invitation" with scenarios {
+  with_server(() => {
+    boss = signed_in("boss")
+    code = invitation_for(boss, "ann")
+    listed = boss.get("/staff")
+    expect listed.json_at("staff.1.is_invited") == "true"
+    expect boss.delete("/staff/{listed.text_at("staff.1.id")}").status() == 204
+    expect use_code(code, "ann password").status() == 403
+  })
+}
+
+test "a manager can be replaced, but the store always keeps one" with scenarios {
+  with_server(() => {
+    kill()
+    start(["MANAGER_EMAIL=heir@example.com", "MANAGER_PASSWORD=heir password"])
+    managers = [signed_in("boss"), signed_in("heir")]
+    ids = [id_of("boss"), id_of("heir")]
+    expect managers[0].delete("/staff/{ids[0]}").status() == 409
+
+    statuses = simulate(only: [], () => {
+      tasks.map_index(2, i => managers[i].delete("/staff/{ids[1 - i]}").status())
+    })
+
+    expect statuses.count(status => status == 204) == 1
+    expect managers.count(manager => manager.get("/staff").status() == 200) == 1
   })
 }
