@@ -53,6 +53,17 @@ pub fn hire(manager: TestClient, name: Str) -> TestClient {
   signed_in(name)
 }
 
+pub fn add_scanner(boss: TestClient, label: Str) -> Reply {
+  boss.post(
+    "/scanners",
+    json.object().put("label", label).put("password", "boss password").finish(),
+  )
+}
+
+pub fn scanner_with(added: Reply) -> TestClient {
+  as_user(added.text_at("label")).with_header("authorization", "Bearer {added.text_at("key")}")
+}
+
 pub fn save_product(
   manager: TestClient,
   sku: Str,
