@@ -26,7 +26,7 @@ fn save(manager: Staff<Text>, request: Request, sku: Sku, form: ProductForm) -> 
 
   database.write(request, manager, (state, _) => {
     status: u16 = if state.shelves.has(sku) { 200 } else { 201 }
-    shelf = Shelf { product }
+    shelf = Shelf { product, count: state.shelves.get(sku)?.count }
     state.shelves.put(sku, shelf)
     http.json_of(status, views.of_shelf(sku, shelf))
   })

@@ -78,3 +78,16 @@ pub fn save_product(
     .put("pack_size", pack_size)
   manager.put("/products/{sku}", body.finish())
 }
+
+pub fn send_count(scanner: TestClient, sku: Str, units: Int) -> Reply {
+  scanner.post("/products/{sku}/counts", json.object().put("units", units).finish())
+}
+
+pub type Store { pub boss: TestClient, pub scanner: TestClient }
+
+// A store with one scanner, and a shelf for 30 tins of beans, which come in cases of 12.
+pub fn open_store() -> Store {
+  boss = signed_in("boss")
+  expect save_product(boss, "beans", 30, 12).status() == 201
+  Store { boss, scanner: scanner_with(add_scanner(boss, "aisles")) }
+}

@@ -16,7 +16,19 @@ pub fn of_member(member: members.Member) -> MemberView {
   }
 }
 
-pub data ShelfView { sku: Text, name: Text, location: Text, capacity: Int, pack_size: Int }
+pub data CountView { units: Int, at: Moment, scanner_id: Text }
+pub data PickView { cases: Int, room_left: Int, is_flagged: Bool }
+
+pub data ShelfView {
+  sku: Text,
+  name: Text,
+  location: Text,
+  capacity: Int,
+  pack_size: Int,
+  count: CountView?,
+  pick: PickView?,
+}
+
 pub ShelfView is json.Json { writes_null = true }
 
 pub fn of_shelf(sku: Str, shelf: Shelf) -> ShelfView {
@@ -27,5 +39,15 @@ pub fn of_shelf(sku: Str, shelf: Shelf) -> ShelfView {
     location: product.location,
     capacity: product.capacity,
     pack_size: product.pack_size,
+    count: shelf.count.map(count => CountView {
+      units: count.units,
+      at: count.at,
+      scanner_id: count.scanner_id,
+    }),
+    pick: shelf.pick().map(pick => PickView {
+      cases: pick.cases,
+      room_left: pick.room_left,
+      is_flagged: pick.is_flagged,
+    }),
   }
 }

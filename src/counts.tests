@@ -1,0 +1,54 @@
+import server/scenarios
+import ./scenes { add_scanner, open_store, save_product, scanner_with, send_count, with_server }
+
+test "a count is answered with its pick, and replaces the one before" with scenarios {
+  with_server(() => {
+    scanner = open_store().scanner
+    for (units, pick) in [
+      (5, `{"cases":2,"room_left":1,"is_flagged":false}`),
+      (5, `{"cases":2,"room_left":1,"is_flagged":false}`),
+      (19, `{"cases":0,"room_left":11,"is_flagged":false}`),
+      (31, `{"cases":0,"room_left":0,"is_flagged":true}`),
+      (5_000_112_637_922, `{"cases":0,"room_left":0,"is_flagged":true}`),  // a barcode, by mistake
+      (18, `{"cases":1,"room_left":0,"is_flagged":false}`),
+    ] {
+      expect send_count(scanner, "beans", units).json_at("pick") == pick
+    }
+  })
+}
+
+test "a count has to be a whole number of a known product" with scenarios {
+  with_server(() => {
+    scanner = open_store().scanner
+    expect send_count(scanner, "peas", 5).status() == 404
+    for body in [`{"units":-1}`, `{"units":1.5}`, `{"units":null}`, `{}`] {
+      expect scanner.post("/products/beans/counts", body).status() == 400
+    }
+  })
+}
+
+test "changing a product works its pick out again from the last count" with scenarios {
+  with_server(() => {
+    store = open_store()
+    expect save_product(store.boss, "beans", 30, 12).json_at("pick") == "null"
+    _ = send_count(store.scanner, "beans", 5)
+    expect save_product(store.boss, "beans", 20, 12).int_at("pick.cases") == 1
+    expect save_product(store.boss, "beans", 20, 5).int_at("pick.cases") == 3
+    expect save_product(store.boss, "beans", 4, 5).json_at("pick.is_flagged") == "true"
+  })
+}
+
+test "only a scanner counts, and only until it's revoked" with scenarios {
+  with_server(() => {
+    store = open_store()
+    added = add_scanner(store.boss, "spare")
+    spare = scanner_with(added)
+    expect send_count(spare, "beans", 5).text_at("count.scanner_id") == added.text_at("id")
+    expect send_count(store.boss, "beans", 5).status() == 401
+    expect save_product(spare, "beans", 99, 1).status() == 401
+
+    expect store.boss.delete("/scanners/{added.text_at("id")}").status() == 204
+    expect send_count(spare, "beans", 5).status() == 401
+    expect send_count(store.scanner, "beans", 5).status() == 200
+  })
+}
