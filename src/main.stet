@@ -12,6 +12,7 @@ import server/members
 import server/saved_state
 import ./account_mail
 import ./accounts
+import ./backroom
 import ./counts
 import ./products
 import ./scanners
@@ -23,6 +24,7 @@ const store_options = saved_state.Options { members: members.Options { names: :e
 
 fn add_routes(edit router: http.Router<Text>, mail_sender: Str) {
   accounts.add_routes(edit router)
+  backroom.add_routes(edit router)
   counts.add_routes(edit router)
   products.add_routes(edit router)
   scanners.add_routes(edit router)

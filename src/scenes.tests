@@ -91,3 +91,14 @@ pub fn open_store() -> Store {
   expect save_product(boss, "beans", 30, 12).status() == 201
   Store { boss, scanner: scanner_with(add_scanner(boss, "aisles")) }
 }
+
+// One page of a list, as in "beans:2 peas:1", with each shelf's number of cases.
+pub fn listed(client: TestClient, path: Str) -> Text {
+  page = client.get(path)
+  var lines = List<Text>()
+  for i in 0..page.int_at("items.size") {
+    lines.push("{page.text_at("items.{i}.sku")}:{page.int_at("items.{i}.pick.cases")}")
+  }
+
+  lines.join(" ")
+}

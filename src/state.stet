@@ -10,7 +10,21 @@ pub type Sku = Text where 1 <= it.size <= 64 and it.bytes.all(byte => is_sku_byt
 
 fn is_sku_byte(byte: u8) -> Bool { byte.is_letter() or byte.is_digit() or byte is '-' | '_' }
 
-pub type State { pub shelves: store.Table<Text, Shelf> = store.Table() }  // by SKU
+// The shelves that need someone's attention, by location.
+pub data ShelfIndexes { to_pick: store.Index<Text>, flagged: store.Index<Text> }
+
+pub ShelfIndexes is store.Indexes<Text, Shelf> {
+  fn add_keys(edit self, _sku: Text, shelf: Shelf) {
+    pick = shelf.pick() else return
+    if pick.cases > 0 { @to_pick.add(shelf.product.location) }
+    if pick.is_flagged { @flagged.add(shelf.product.location) }
+  }
+}
+
+pub type State {
+  pub shelves: store.Table<Text, Shelf, store.InMemory, ShelfIndexes> = store.Table(),  // by SKU
+}
+
 pub State is store.Tables
 
 pub const database = saved_state.Database<State>.new()

@@ -1,6 +1,8 @@
 // What clients are shown, which is kept apart from what's stored.
 import json
+import server/http
 import server/members
+import server/store
 import ./shelf { Shelf }
 import ./state { manager_role }
 
@@ -50,4 +52,19 @@ pub fn of_shelf(sku: Str, shelf: Shelf) -> ShelfView {
       is_flagged: pick.is_flagged,
     }),
   }
+}
+
+pub type PageSize = Int where 1 <= it <= 1_000
+pub data PageWanted is http.Query { from: Text = "", limit: PageSize = 200 }
+
+// `next` is the `from` of the following page.
+pub data ShelfPage { items: List<ShelfView>, next: Text? }
+pub ShelfPage is json.Json { writes_null = true }
+
+pub fn page_of<Order: store.Order<Text, Shelf, store.InMemory>>(
+  take shelves: store.Iter<Text, Shelf, store.InMemory, Order>,
+  wanted: PageWanted,
+) -> ShelfPage {
+  page = shelves.page(wanted.from, wanted.limit, (sku, shelf) => of_shelf(sku, shelf))
+  ShelfPage { items: page.items, next: page.next }
 }
