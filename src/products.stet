@@ -1,13 +1,27 @@
 // The routes for the store's products, which a manager keeps up to date.
+import error
 import json
-import server/http { Request, Response, Staff }
+import server/http { Request, Response, SignedIn, Staff }
 import server/verbs { Verbs }
 import ./picking { PackSize, Units }
 import ./shelf { Location, Product, ProductName, Shelf }
 import ./state { database, Sku }
-import ./views
+import ./views { PageWanted, ShelfPage, ShelfView }
 
-pub fn add_routes(edit router: http.Router<Text>) { router.write("PUT /products/:sku", save) }
+pub fn add_routes(edit router: http.Router<Text>) {
+  router.read("GET /products", list)
+  router.read("GET /products/:sku", show)
+  router.write("PUT /products/:sku", save)
+  router.write("DELETE /products/:sku", remove)
+}
+
+fn list(_: SignedIn<Text>, request: Request, wanted: PageWanted) -> ShelfPage {
+  database.read(request, state => views.page_of(state.shelves.all(), wanted))
+}
+
+fn show(_: SignedIn<Text>, sku: Sku) -> ShelfView {
+  views.of_shelf(sku, error.found(database.state().shelves.get(sku)))
+}
 
 data ProductForm is json.Json {
   name: ProductName,
@@ -29,5 +43,13 @@ fn save(manager: Staff<Text>, request: Request, sku: Sku, form: ProductForm) -> 
     shelf = Shelf { product, count: state.shelves.get(sku)?.count }
     state.shelves.put(sku, shelf)
     http.json_of(status, views.of_shelf(sku, shelf))
+  })
+}
+
+fn remove(manager: Staff<Text>, request: Request, sku: Sku) -> Response {
+  database.write(request, manager, (state, _) => {
+    if not state.shelves.has(sku) { fail error.not_found() }
+    state.shelves.remove(sku)
+    http.empty(204)
   })
 }

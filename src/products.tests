@@ -1,5 +1,5 @@
 import server/scenarios { anonymous, kill, start }
-import ./scenes { signed_in, save_product, with_server }
+import ./scenes { hire, listed, open_store, send_count, signed_in, save_product, with_server }
 
 test "a manager adds a product, and changes it after a crash" with scenarios {
   with_server(() => {
@@ -23,5 +23,22 @@ test "a product that makes no sense is refused" with scenarios {
     expect save_product(boss, "be%20ans", 30, 12).status() == 404
     expect boss.put("/products/beans", `{"name":" ","capacity":30,"pack_size":12}`).status() == 400
     expect boss.put("/products/beans", `{"name":"a","capacity":30,"pack_size":1.5}`).status() == 400
+  })
+}
+
+test "staff can look products up, and a removed one leaves every list" with scenarios {
+  with_server(() => {
+    store = open_store()
+    ann = hire(store.boss, "ann")
+    _ = save_product(store.boss, "peas", 10, 5)
+    for sku in ["peas", "beans"] { _ = send_count(store.scanner, sku, 5) }
+    expect listed(ann, "/products") == "beans:2 peas:1"
+    expect ann.get("/products/beans").int_at("count.units") == 5
+    expect ann.delete("/products/beans").status() == 403
+
+    expect store.boss.delete("/products/beans").status() == 204
+    expect store.boss.delete("/products/beans").status() == 404
+    expect ann.get("/products/beans").status() == 404
+    expect listed(ann, "/products") == "peas:1" and listed(ann, "/picks") == "peas:1"
   })
 }
