@@ -20,7 +20,7 @@ data NewCount is json.Json { units: Units }
 fn record(scanner: SignedIn<Text>, request: Request, sku: Sku, new: NewCount) -> Response {
   database.write(request, scanner, (state, tx) => {
     var shelf = error.found(state.shelves.get(sku))
-    shelf.count = Count { units: new.units, at: tx.now, scanner_id: tx.user_id.trim_prefix("key:") }
+    shelf.count = Count(new.units, tx.now, scanner_id: tx.user_id.trim_prefix("key:"))
     state.shelves.put(sku, shelf)
     http.json_of(200, views.of_shelf(sku, shelf))
   })

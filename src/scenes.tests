@@ -83,6 +83,10 @@ pub fn send_count(scanner: TestClient, sku: Str, units: Int) -> Reply {
   scanner.post("/products/{sku}/counts", json.object().put("units", units).finish())
 }
 
+pub fn put_out(client: TestClient, sku: Str, cases: Int) -> Reply {
+  client.post("/products/{sku}/restocks", json.object().put("cases", cases).finish())
+}
+
 pub type Store { pub boss: TestClient, pub scanner: TestClient }
 
 // A store with one scanner, and a shelf for 30 tins of beans, which come in cases of 12.

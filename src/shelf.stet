@@ -1,5 +1,5 @@
 // A product's place on the shelf, and what's known to be on it.
-import ./picking { PackSize, Pick, Units }
+import ./picking { Cases, PackSize, Pick, Units }
 
 pub type ProductName = Text where not it.is_blank() and it.char_count() <= 200
 pub type Location = Text where it.char_count() <= 100
@@ -7,7 +7,13 @@ pub type Location = Text where it.char_count() <= 100
 // `capacity` is how many units its facing holds, and `pack_size` is how many come in a case.
 pub data Product { name: ProductName, location: Location, capacity: Units, pack_size: PackSize }
 
-pub data Count { units: Units, at: Moment, scanner_id: Text }
+// `on_shelf` is the units that were counted, plus those that have been put out since.
+pub data Count { units: Units, on_shelf: Units, at: Moment, scanner_id: Text }
+  where units <= on_shelf
+
+pub fn Count.new(units: Units, at: Moment, scanner_id: Str) -> Count {
+  Count { units, on_shelf: units, at, scanner_id }
+}
 
 // Only the latest count is kept. The pick isn't stored, so it can't be left behind when the count
 // or the product changes.
@@ -16,5 +22,14 @@ pub data Shelf { product: Product, count: Count? = none }
 // A shelf that has never been counted has no pick.
 pub fn Shelf.pick(self) -> Pick? {
   count = try @count
-  picking.pick_for(count.units, @product.capacity, @product.pack_size)
+  picking.pick_for(count.on_shelf, @product.capacity, @product.pack_size)
+}
+
+// Records that cases have been put out. Returns false if the pick is for fewer.
+pub fn Shelf.restock(edit self, cases: Cases) -> Bool {
+  var count = @count else return false
+  if cases > (@pick()?.cases else 0) { return false }
+  count.on_shelf += cases * @product.pack_size
+  @count = count
+  true
 }

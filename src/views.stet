@@ -18,7 +18,7 @@ pub fn of_member(member: members.Member) -> MemberView {
   }
 }
 
-pub data CountView { units: Int, at: Moment, scanner_id: Text }
+pub data CountView { units: Int, on_shelf: Int, at: Moment, scanner_id: Text }
 pub data PickView { cases: Int, room_left: Int, is_flagged: Bool }
 
 pub data ShelfView {
@@ -43,6 +43,7 @@ pub fn of_shelf(sku: Str, shelf: Shelf) -> ShelfView {
     pack_size: product.pack_size,
     count: shelf.count.map(count => CountView {
       units: count.units,
+      on_shelf: count.on_shelf,
       at: count.at,
       scanner_id: count.scanner_id,
     }),
