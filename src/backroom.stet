@@ -2,6 +2,7 @@
 import error
 import json
 import server/http { Request, Response, SignedIn }
+import server/updates
 import server/verbs { Verbs }
 import ./state { database, Sku }
 import ./views { PageWanted, ShelfPage }
@@ -9,6 +10,7 @@ import ./views { PageWanted, ShelfPage }
 pub fn add_routes(edit router: http.Router<Text>) {
   router.read("GET /picks", list_picks)
   router.read("GET /flags", list_flags)
+  router.stream("GET /updates", watch)
   router.write("POST /products/:sku/restocks", restock)
 }
 
@@ -18,6 +20,15 @@ fn list_picks(_: SignedIn<Text>, request: Request, wanted: PageWanted) -> ShelfP
 
 fn list_flags(_: SignedIn<Text>, request: Request, wanted: PageWanted) -> ShelfPage {
   database.read(request, state => views.page_of(state.shelves.all_by(it => it.flagged), wanted))
+}
+
+// The screen reads its lists again at each event.
+fn watch(caller: SignedIn<Text>, edit out: http.Stream, request: Request) {
+  updates.notify_on_change(request, caller.id, edit out, () => {
+    revision = database.state().revision
+    _ = try database.members().get(caller.id)  // The stream ends as soon as they're removed.
+    revision
+  })
 }
 
 type SomeCases = Int where 1 <= it

@@ -1,6 +1,8 @@
 import tasks
-import server/scenarios
-import ./scenes { hire, listed, open_store, put_out, save_product, send_count, with_server }
+import server/scenarios { OpenStream }
+import ./scenes {
+  add_scanner, hire, id_of, listed, open_store, put_out, save_product, send_count, with_server,
+}
 
 test "the pick list has the shelves that a case fits on, in order of location" with scenarios {
   with_server(() => {
@@ -94,5 +96,38 @@ test "a count that's sent again after the restock doesn't bring the pick back" w
     _ = put_out(store.boss, "beans", 2)
     expect send_count(scanner, "beans", 5).status() == 200
     expect listed(store.boss, "/picks") == ""
+  })
+}
+
+fn hears_of_change(screen: OpenStream) -> Bool { screen.read_for(2s).size == 1 }
+
+test "the screen hears of each change to a shelf, and of nothing else" with scenarios {
+  with_server(() => {
+    store = open_store()
+    screen = hire(store.boss, "ann").stream("/updates")
+    expect screen.next(2s).header("event") == "changed"
+
+    _ = send_count(store.scanner, "beans", 5)
+    expect hears_of_change(screen)
+    _ = put_out(store.boss, "beans", 1)
+    expect hears_of_change(screen)
+    _ = save_product(store.boss, "beans", 60, 12)
+    expect hears_of_change(screen)
+    _ = store.boss.delete("/products/beans")
+    expect hears_of_change(screen)
+
+    expect send_count(store.scanner, "beans", 5).status() == 404
+    _ = add_scanner(store.boss, "spare")
+    expect screen.read_for(2s).is_empty()
+  })
+}
+
+test "the screen of someone who's removed is cut off" with scenarios {
+  with_server(() => {
+    store = open_store()
+    screen = hire(store.boss, "ann").stream("/updates")
+    expect hears_of_change(screen)
+    _ = store.boss.delete("/staff/{id_of("ann")}")
+    expect screen.wait_for_close(2s) is not none
   })
 }

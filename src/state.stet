@@ -23,6 +23,7 @@ pub ShelfIndexes is store.Indexes<Text, Shelf> {
 
 pub type State {
   pub shelves: store.Table<Text, Shelf, store.InMemory, ShelfIndexes> = store.Table(),  // by SKU
+  pub readonly revision: Int = 0,  // It goes up with each change to a shelf.
 }
 
 pub State is store.Tables
@@ -33,8 +34,13 @@ pub State is saved_state.Stored {
   keeps_members = true
   keeps_jobs = true  // for mail that's waiting to be sent
 
+  fn add_to_change(before: State, edit after: State, edit _tx: Tx) {
+    is_unchanged = after.shelves.all_changes(before.shelves, (_, was, now) => was == now)
+    if not is_unchanged { after.revision += 1 }
+  }
+
   fn rules(before: State, after: State, edit tx: Tx) {
-    State { shelves } = after  // A new table won't compile until it's listed here.
+    State { shelves, revision: _ } = after  // A new table won't compile until it's listed here.
 
     same_products =
       shelves.all_changes(before.shelves, (_, was, now) => was?.product == now?.product)
