@@ -15,6 +15,13 @@ pub data ShelfIndexes { to_pick: store.Index<Text>, flagged: store.Index<Text> }
 
 pub ShelfIndexes is store.Indexes<Text, Shelf> {
   fn add_keys(edit self, _sku: Text, shelf: Shelf) {
+    // No shelf that a case fits on, or that's over capacity, is left off its list.
+    claim if shelf.count is some(count) {
+      gap = shelf.product.capacity - count.on_shelf
+      (gap < shelf.product.pack_size or @to_pick.has(shelf.product.location))
+        and (gap >= 0 or @flagged.has(shelf.product.location))
+    }
+
     pick = shelf.pick() else return
     if pick.cases > 0 { @to_pick.add(shelf.product.location) }
     if pick.is_flagged { @flagged.add(shelf.product.location) }
@@ -45,5 +52,16 @@ pub State is saved_state.Stored {
     same_products =
       shelves.all_changes(before.shelves, (_, was, now) => was?.product == now?.product)
     tx.guard_rule("only a manager changes a product", same_products or tx.role >= manager_role)
+
+    // A count may be over capacity, and so may a shelf whose facing has been narrowed.
+    restocks_fit = shelves.all_changes(before.shelves, (_, was, now) => {
+      shelf = now else return true
+      count = shelf.count else return true
+      is_restock = count.on_shelf > count.units and shelf.count != was?.count
+      not is_restock or count.on_shelf <= shelf.product.capacity
+    })
+
+    kept_restocks_fit = tx.keeps_rule("a restock never overfills a shelf", restocks_fit)
+    proved require kept_restocks_fit
   }
 }

@@ -1,6 +1,6 @@
 // These break each rule on purpose. The routes never do, so nothing else would notice if a rule
 // were weakened.
-import ./shelf { Product }
+import ./shelf { Count, Product }
 
 const beans = Product { name: "Beans", location: "A1", capacity: 30, pack_size: 12 }
 
@@ -20,4 +20,15 @@ test "only a manager changes a product" {
   expect not is_allowed(state => state.shelves.put("beans", wider))
   expect not is_allowed(state => state.shelves.put("peas", wider))
   expect not is_allowed(state => state.shelves.remove("beans"))
+}
+
+fn is_allowed_level(units: Size, on_shelf: Size) -> Bool {
+  count = Count { units, on_shelf, at: Moment.epoch(), scanner_id: "aisles" }
+  is_allowed(state => state.shelves.put("beans", Shelf { product: beans, count }))
+}
+
+test "a restock never overfills a shelf" {
+  expect is_allowed_level(6, 30)
+  expect not is_allowed_level(7, 31)
+  expect is_allowed_level(31, 31)
 }

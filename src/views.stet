@@ -34,6 +34,24 @@ pub data ShelfView {
 pub ShelfView is json.Json { writes_null = true }
 
 pub fn of_shelf(sku: Str, shelf: Shelf) -> ShelfView {
+  claim result.capacity == shelf.product.capacity and result.pack_size == shelf.product.pack_size
+  claim result.count?.units == shelf.count?.units
+    and result.count?.on_shelf == shelf.count?.on_shelf
+  claim (result.pick is none) == (shelf.count is none)
+
+  // The spec's rules hold of the numbers that staff read, whatever has been put out since the
+  // count.
+  claim if result.count is some(count) and result.pick is some(pick) {
+    if count.on_shelf > result.capacity {
+      pick.is_flagged and pick.cases == 0
+    } else {
+      not pick.is_flagged
+        and pick.cases >= 0
+        and count.units <= count.on_shelf
+        and 0 <= result.capacity - count.on_shelf - pick.cases * result.pack_size < result.pack_size
+    }
+  }
+
   product = shelf.product
   ShelfView {
     sku,
