@@ -1,0 +1,139 @@
+// Tests of the whole server: its crashes, who may use each route, and a plain model of a shelf.
+import tasks
+import server/access_test { Customer }
+import server/request_search
+import server/scenarios { Reply, TestClient, kill, power_loss, start }
+import ./scenes {
+  add_scanner, hire, id_of, listed, open_store, put_out, save_product, scanner_with, send_count,
+  signed_in, with_server,
+}
+
+fn keyed(client: TestClient, key: Str) -> TestClient { client.with_header("idempotency-key", key) }
+
+test "whatever fails, an acknowledged count or restock is kept, and a retry isn't done twice"
+    with scenarios {
+  with_server(() => {
+    store = open_store()
+    _ = save_product(store.boss, "peas", 20, 5)
+    _ = send_count(store.scanner, "beans", 0)
+    (scanner, boss) = (keyed(store.scanner, "count"), keyed(store.boss, "restock"))
+    (counted, restocked) = simulate(
+      () => tasks.all(() => send_count(scanner, "peas", 4), () => put_out(boss, "beans", 1))
+    )
+
+    picks = listed(store.boss, "/picks")
+    if counted.end is :status(200) { expect picks.contains("peas:3") }
+    if restocked.end is :status(200) { expect picks.contains("beans:1") }
+
+    expect send_count(scanner, "peas", 4).status() == 200
+    expect put_out(boss, "beans", 1).status() == 200
+    expect listed(store.boss, "/picks") == "beans:1 peas:3"
+  })
+}
+
+test "a count, a restock and a new capacity that arrive together never overfill a shelf"
+    with scenarios {
+  with_server(() => {
+    store = open_store()
+    _ = send_count(store.scanner, "beans", 0)
+    (_, restocked, _) = simulate(
+      only: [],
+      () => tasks.all(
+        () => send_count(store.scanner, "beans", 10),
+        () => put_out(store.boss, "beans", 2),
+        () => save_product(store.boss, "beans", 23, 12),
+      ),
+    )
+
+    // Two cases only fit if they came first, and neither of the other writes is lost.
+    expect restocked.status() == 409
+      or restocked.int_at("count.on_shelf") == 24 and restocked.int_at("capacity") == 30
+    shelf = store.boss.get("/products/beans")
+    expect shelf.int_at("count.on_shelf") == 10 and shelf.int_at("capacity") == 23
+    expect listed(store.boss, "/picks") == "beans:1"
+  })
+}
+
+type Few = Int where 0 <= it <= 40
+type Pack = Int where 1 <= it <= 12
+type Load = Int where 1 <= it <= 4
+type Step = count(Few) | restock(Load) | resize(Few, Pack) | lose_power
+
+test "the lists follow a plain model of a shelf" (steps: [Step; 8]) with scenarios {
+  with_server(() => {
+    store = open_store()
+    var capacity = 30, pack_size = 12, level: Int? = none
+    for step in steps {
+      match step {
+        :count(units) => {
+          expect send_count(store.scanner, "beans", units).status() == 200
+          level = units
+        }
+        :restock(cases) => {
+          status = put_out(store.boss, "beans", cases).status()
+          if level is some(units) and units + cases * pack_size <= capacity {
+            expect status == 200
+            level = units + cases * pack_size
+          } else {
+            expect status == 409
+          }
+        }
+        :resize(new_capacity, new_pack_size) => {
+          expect save_product(store.boss, "beans", new_capacity, new_pack_size).status() == 200
+          capacity = new_capacity
+          pack_size = new_pack_size
+        }
+        :lose_power => {
+          power_loss()
+          start([])
+        }
+      }
+
+      var wanted = 0
+      while level is some(units) and units + (wanted + 1) * pack_size <= capacity { wanted += 1 }
+      is_over = level is some(units) and units > capacity
+      expect listed(store.boss, "/picks") == if wanted > 0 { "beans:{wanted}" } else { "" }
+      expect listed(store.boss, "/flags") == if is_over { "beans:0" } else { "" }
+    }
+  })
+}
+
+// Everyone works in the one store, so these are its roles, and its people who have lost access.
+fn set_up_team(name: Str) -> Customer {
+  boss = signed_in("boss")
+  worker = hire(boss, name)
+  scanner = scanner_with(add_scanner(boss, "{name}-scanner"))
+  for (sku, units) in [("{name}-beans", 5), ("{name}-peas", 61)] {
+    _ = save_product(boss, sku, 60, 12)
+    _ = send_count(scanner, sku, units)
+  }
+
+  _ = put_out(worker, "{name}-beans", 1)
+
+  leaver = hire(boss, "{name}-leaver")
+  _ = boss.delete("/staff/{id_of("{name}-leaver")}")
+  added = add_scanner(boss, "{name}-lost")
+  _ = boss.delete("/scanners/{added.text_at("id")}")
+
+  Customer {
+    people: [boss, worker, scanner],
+    refused: [
+      (worker, "/staff/*"),
+      (worker, "/scanners/*"),
+      (worker, "PUT DELETE /products/:sku"),
+      (worker, "/products/:sku/counts"),
+      (scanner, "/* except /products/:sku/counts /login /forgot /reset /healthz"),
+      (leaver, "/* except /login /forgot /reset /healthz"),
+      (scanner_with(added), "/* except /login /forgot /reset /healthz"),
+    ],
+  }
+}
+
+test "each route refuses those who may not use it" with scenarios {
+  set_time_limit(5m)
+  access_test.run(with_server, set_up_team, [:shared("/*")])
+}
+
+test "no sequence of requests breaks a rule" (seed: request_search.Seed) with scenarios {
+  request_search.run(with_server, seed, set_up_team)
+}
