@@ -1,0 +1,94 @@
+// Runs the built server at a supermarket's size: every product is saved and counted, the server is
+// killed, and the whole pick list is read back. Names and locations are as long as they may be.
+import exec
+import json { Json }
+import settings
+import tasks
+import web
+
+const product_count = 50_000
+const password = "a long password"
+
+data Session is Json { token: Text }
+data Scanner is Json { key: Text }
+data Pick is Json { cases: Int }
+data Shelf is Json { sku: Text, pick: Pick }
+data Page is Json { items: List<Shelf>, next: Text? }
+
+fn capacity_of(product: Int) -> Int { 10 + product % 53 }
+fn pack_size_of(product: Int) -> Int { 1 + product % 12 }
+fn units_of(product: Int) -> Int { product % 41 }
+
+// Starts the server, and waits until it says that it's ready.
+fn start() -> exec.Child {
+  program = settings.program("PROGRAM") else panic("PROGRAM isn't set")
+  options = exec.Start {
+    output: :pipe,
+    overrides: exec.any_environment(),
+    env: [
+      exec.Variable { name: "MANAGER_EMAIL", value: "boss@example.com" },
+      exec.Variable { name: "MANAGER_PASSWORD", value: password },
+      exec.Variable { name: "MAIL_FROM", value: "restock@example.com" },
+      exec.Variable { name: "SMTP", value: "log" },
+    ],
+  }
+
+  :started(server) = exec.start(program, options) else panic("the server didn't start")
+  if Exec.stream(server, :output)?.next() is none { panic("the server didn't start") }
+  server
+}
+
+fn save_and_count(boss: web.Client, scanner: web.Client, product: Int) {
+  sku = product.zero_pad(64)
+  form = json.object()
+    .put("name", "🥫".repeat(200))
+    .put("location", "🛒".repeat(100))
+    .put("capacity", capacity_of(product))
+    .put("pack_size", pack_size_of(product))
+  _ = boss.request("/products/{sku}", web.Request { method: "PUT", body: :json(form.finish()) })
+  count = json.object().put("units", units_of(product))
+  _ = scanner.post_json<Shelf>("/products/{sku}/counts", count.finish())
+}
+
+fn read_picks(boss: web.Client) -> List<(Int, Int)> {
+  var picks = List<(Int, Int)>(), from = ""
+  loop {
+    page = boss.get_json<Page>("/picks?limit=1000&from={from}")
+    for shelf in page.items {
+      picks.push((shelf.sku.to_int() else panic("each SKU is a number"), shelf.pick.cases))
+    }
+
+    from = page.next else return picks
+  }
+}
+
+fn expected_picks() -> List<(Int, Int)> {
+  var picks = List<(Int, Int)>()
+  for product in 0..product_count {
+    cases = (capacity_of(product) - units_of(product)) / pack_size_of(product)
+    if cases > 0 { picks.push((product, cases)) }
+  }
+
+  picks
+}
+
+fn main() {
+  url = settings.url("URL") else panic("URL isn't set")
+  var boss = web.Client { site: web.site(url) }, server = start()
+  login = json.object().put("email", "boss@example.com").put("password", password)
+  boss.auth = web.bearer_from_secret(boss.post_json<Session>("/login", login.finish()).token, url)
+  new_scanner = json.object().put("label", "aisles").put("password", password)
+  key = boss.post_json<Scanner>("/scanners", new_scanner.finish()).key
+  scanner = web.Client { site: web.site(url), auth: web.bearer_from_secret(copy key, url) }
+
+  _ = tasks.map_index(
+    product_count,
+    max_tasks: 64,
+    product => save_and_count(boss, scanner, product),
+  )
+
+  _ = exec.stop(server, :kill, 0s)
+  server = start()
+  if read_picks(boss) != expected_picks() { panic("the pick list is wrong") }
+  if exec.stop(server, :term, 10s) is not :exited(0) { panic("the server didn't stop cleanly") }
+}
