@@ -13,3 +13,15 @@
 5. A gap is filled once: cases that have been put out aren't asked for again, and counts never add up.
 6. A count or a restock that was acknowledged isn't lost, and the backroom's screen hears of it.
 7. Only a manager changes products, staff and scanners. Someone who has left, or a scanner that's been revoked, can't get in.
+
+## Other rules
+- Only a scanner sends counts, and that's all that its key can do. Only a shelf's latest count is kept.
+- A count of any size is accepted, so a barcode that's scanned into the quantity is flagged.
+- A flag stays until the shelf is counted again, or its capacity is raised to fit.
+- Changing a product's capacity or pack size works its pick out again from what's on the shelf. If that no longer fits, the shelf is flagged.
+- A capacity may be 0, or smaller than a pack. Such a shelf is never picked for.
+- A SKU is 1 to 64 ASCII letters, digits, hyphens and underscores, and case matters. A name has up to 200 characters, and a location up to 100.
+- Locations are sorted as text, so write A02 to have it come before A10.
+- An invitation lasts a week, and inviting someone again before they accept sends a new one. A reset code lasts an hour, and using it signs that person out everywhere. Nobody is mailed a second reset code within ten minutes of an unused one.
+- A manager can remove anyone else, including another manager, but not themselves.
+- A scanner's key works until it's revoked, even after the manager who made it has left. The store may have 1,000.

@@ -1,2 +1,70 @@
 # Shelf Gap Restock Lists
-An HTTP service that turns a grocery store's shelf counts into the backroom's pick list.
+An HTTP service that turns a grocery store's shelf counts into the backroom's pick list. Scanners send counts, each count becomes a number of whole cases that fit on the shelf, and the backroom's screen is told at once. It's a JSON API, with no page of its own.
+
+## Running it
+    stet build
+    MANAGER_EMAIL=boss@example.com MANAGER_PASSWORD='a long password' \
+      MAIL_FROM=restock@example.com SMTP=log tmp/main
+
+| Setting | What it is |
+|-|-|
+| `MANAGER_EMAIL`, `MANAGER_PASSWORD` | A manager to add, which the first start needs. To add another, start with a new address |
+| `MAIL_FROM` | The sender of invitations and reset codes |
+| `SMTP` | The mail relay, as HOST:PORT. With `log`, mail is printed instead |
+| `SMTP_LOGIN` | user:password@HOST, if the relay needs a login |
+| `HOST`, `PORT`, `DATA` | Where it listens and keeps its data: 127.0.0.1, 8080 and data/ by default |
+| `HOSTS` | The names that it answers to once it's deployed |
+
+Log in, and put the reply's `token` in TOKEN. Then add a product and a scanner, and put the scanner's `key` in KEY.
+
+    curl 127.0.0.1:8080/login --json '{"email":"boss@example.com","password":"a long password"}'
+    curl 127.0.0.1:8080/products/beans -X PUT --oauth2-bearer $TOKEN --json '{"name":"Baked beans","location":"A01","capacity":30,"pack_size":12}'
+    curl 127.0.0.1:8080/scanners --oauth2-bearer $TOKEN --json '{"label":"Scanner 1","password":"a long password"}'
+
+Count the shelf, read the pick list, and report the cases that were put out.
+
+    curl 127.0.0.1:8080/products/beans/counts --oauth2-bearer $KEY --json '{"units":5}'
+    curl 127.0.0.1:8080/picks --oauth2-bearer $TOKEN
+    curl 127.0.0.1:8080/products/beans/restocks --oauth2-bearer $TOKEN --json '{"cases":2}'
+
+## Routes
+| Route | Who | What it does |
+|-|-|-|
+| `POST /products/:sku/counts` `{units}` | scanner | Replaces the shelf's count |
+| `GET /picks` | staff | The shelves that need a case or more, by location |
+| `GET /flags` | staff | The shelves that are over capacity, by location |
+| `GET /updates` | staff | Server-sent events: `changed` at once, and whenever a shelf changes. Read the lists again at each |
+| `POST /products/:sku/restocks` `{cases}` | staff | Takes cases that were put out off the pick. More than the pick gets 409 `no_room` |
+| `GET /products`, `GET /products/:sku` | staff | Every shelf by SKU, or one |
+| `PUT /products/:sku` `{name, location, capacity, pack_size}`, `DELETE /products/:sku` | manager | Adds, changes or removes a product. `location` is optional |
+| `POST /staff` `{email}`, `GET /staff`, `DELETE /staff/:id` | manager | Mails a new hire a code, lists people, or removes one |
+| `POST /scanners` `{label, password}`, `GET /scanners`, `DELETE /scanners/:id` | manager | Makes a scanner's key, which is shown once, lists keys, or revokes one |
+| `POST /login` `{email, password}` | anyone | Returns a `token`, which works until `POST /logout` or for 30 days |
+| `POST /forgot` `{email}` | anyone | Mails a reset code |
+| `POST /reset` `{code, password}` | anyone | Sets a password, with the code from an invitation or a reset |
+| `GET /healthz` | anyone | Says whether the server is up |
+
+Managers are staff too. A shelf looks like this, and its `count` and `pick` are null until it's first counted:
+
+    {"sku": "beans", "name": "Baked beans", "location": "A01", "capacity": 30, "pack_size": 12,
+     "count": {"units": 5, "on_shelf": 5, "at": "2027-01-07T09:00:00Z", "scanner_id": "…"},
+     "pick": {"cases": 2, "room_left": 1, "is_flagged": false}}
+
+- `on_shelf` is the counted `units` plus what has been put out since. `room_left` is the gap that the pick leaves, because part of a case is held back.
+- A list of shelves is `{items, next}`, with 200 to a page. Pass `next` as `?from=` for the following page, and `?limit=` for up to 1,000.
+- Send an `idempotency-key` header with each count and restock, so that a retry within a day isn't applied twice.
+
+## What's proved, and what's tested
+**Proved,** for every count, capacity and pack size:
+- A pick is a whole number of cases, never negative, and the most that fit. So it never takes a shelf past its capacity, and a gap of a pack or more gets at least one case.
+- A shelf is flagged exactly when it's over capacity, and then picks nothing.
+- Both of those hold of the numbers in the record that's built for a reply.
+- Reporting cases is accepted exactly when the shelf has been counted and they fit, and takes just that many off the pick.
+- No route saves a restock that overfills a shelf.
+- A shelf that a case fits on is filed in the pick list's index, and one that's over capacity in the flags'.
+
+The proofs trust the library's store.
+
+**Checked on every change,** and tested: only a manager changes a product.
+
+**Only tested:** that the routes pass on the numbers that they're sent, that the lists hold just the right shelves in order, live updates, who may use each route, invitations and resets, and that acknowledged counts and restocks survive crashes, races and retries. One test runs the built server with 50,000 products.

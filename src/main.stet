@@ -54,7 +54,7 @@ pub fn main() {
   mail_sender = account_mail.sender_from_settings()
   _ = account_mail.relay_from_settings()  // Each core makes its own.
   with saved_state.Store = database.open(store_options) {
-    members.add_admin_from_env("MANAGER_EMAIL", "MANAGER_PASSWORD", database, role: manager_role)
+    staff.add_manager_from_settings()
     cores.each(config.core_count(port), _ => {
       with mail.Transport = account_mail.relay_from_settings() {
         http.serve(

@@ -2,7 +2,7 @@
 import tasks
 import server/access_test { Customer }
 import server/request_search
-import server/scenarios { Reply, TestClient, kill, power_loss, start }
+import server/scenarios { Reply, TestClient, kill, power_loss, start, start_command }
 import ./scenes {
   add_scanner, hire, id_of, listed, open_store, put_out, save_product, scanner_with, send_count,
   signed_in, with_server,
@@ -136,4 +136,13 @@ test "each route refuses those who may not use it" with scenarios {
 
 test "no sequence of requests breaks a rule" (seed: request_search.Seed) with scenarios {
   request_search.run(with_server, seed, set_up_team)
+}
+
+test "a new server won't start without a manager" with scenarios {
+  mail_settings: List<Text> = ["MAIL_FROM=restock@example.com", "SMTP=log"]
+  scenarios.run(main, autostart: false, settings: mail_settings, () => {
+    expect start_command("").wait_for_exit(5s) == 2
+    start(["MANAGER_EMAIL=boss@example.com", "MANAGER_PASSWORD=boss password"])
+    expect signed_in("boss").get("/staff").int_at("staff.size") == 1
+  })
 }

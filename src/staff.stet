@@ -1,17 +1,26 @@
 // The routes with which a manager adds and removes people.
 import error
 import json
+import settings
 import server/http { Created, Reply, Request, Response, Staff }
 import server/members
 import server/password_reset
 import server/verbs { Verbs }
-import ./state { database }
+import ./state { database, manager_role }
 import ./views
 
 pub fn add_routes(edit router: http.Router<Text>) {
   router.read("GET /staff", list)
   router.write("POST /staff", invite)
   router.write("DELETE /staff/:id", remove)
+}
+
+// Nobody signs up, so a server with no manager would be of no use to anyone.
+pub fn add_manager_from_settings() {
+  members.add_admin_from_env("MANAGER_EMAIL", "MANAGER_PASSWORD", database, role: manager_role)
+  if database.members().list(limit: 1).items.is_empty() {
+    fail settings.invalid("MANAGER_EMAIL", "set it and MANAGER_PASSWORD to add the first manager")
+  }
 }
 
 data StaffList is json.Json { staff: List<views.MemberView> }
