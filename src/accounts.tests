@@ -1,11 +1,5 @@
 import server/scenarios { anonymous, checkpoint, consistently, wait }
-import ./scenes { address_of, use_code, code_mailed_to, hire, signed_in, try_login, with_server }
-
-fn forget_password(name: Str) -> Text {
-  code_mailed_to(name, () => {
-    expect anonymous().post("/forgot", address_of(name)).status() == 202
-  })
-}
+import ./scenes { address_of, use_code, forget_password, hire, signed_in, try_login, with_server }
 
 test "a forgotten password is replaced once, which ends the old sessions" with scenarios {
   with_server(() => {

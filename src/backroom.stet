@@ -1,7 +1,9 @@
 // The routes for the backroom's screen, which any member of staff may use.
 import error
 import json
+import sse
 import server/http { Request, Response, SignedIn }
+import server/rules
 import server/updates
 import server/verbs { Verbs }
 import ./state { database, Sku }
@@ -22,13 +24,29 @@ fn list_flags(_: SignedIn<Text>, request: Request, wanted: PageWanted) -> ShelfP
   database.read(request, state => views.page_of(state.shelves.all_by(it => it.flagged), wanted))
 }
 
-// The screen reads its lists again at each event.
+// Unlike `updates.notify_on_change`, this checks the caller's session before each event, so the
+// stream ends as soon as the session does.
 fn watch(caller: SignedIn<Text>, edit out: http.Stream, request: Request) {
-  updates.notify_on_change(request, caller.id, edit out, () => {
-    revision = database.state().revision
-    _ = try database.members().get(caller.id)  // The stream ends as soon as they're removed.
-    revision
-  })
+  nothing_told: Int? = none
+  updates.stream(
+    request,
+    rules.caller(caller),
+    updates.Options {},
+    edit out,
+    nothing_told,
+    () => (database.state(), database.members()),
+    (state, told, events) => {
+      tell_of_change(state.revision, edit told, edit events)
+      :wait
+    },
+  )
+}
+
+// `told` is the last revision that this screen heard of. It reads its lists again at each event.
+fn tell_of_change(revision: Int, edit told: Int?, edit events: List<sse.Event>) {
+  if told == revision { return }
+  events.push(sse.Event { name: "changed", data: "1" })
+  told = revision
 }
 
 type SomeCases = Int where 1 <= it

@@ -1,7 +1,8 @@
 import tasks
 import server/scenarios { OpenStream }
 import ./scenes {
-  add_scanner, hire, id_of, listed, open_store, put_out, save_product, send_count, with_server,
+  add_scanner, forget_password, hire, id_of, listed, open_store, put_out, save_product, send_count,
+  signed_in, use_code, with_server,
 }
 
 test "the pick list has the shelves that a case fits on, in order of location" with scenarios {
@@ -99,7 +100,9 @@ test "a count that's sent again after the restock doesn't bring the pick back" w
   })
 }
 
-fn hears_of_change(screen: OpenStream) -> Bool { screen.read_for(2s).size == 1 }
+fn hears_of_change(screen: OpenStream) -> Bool {
+  screen.read_for(2s).map(event => event.header("event")) == ["changed"]
+}
 
 test "the screen hears of each change to a shelf, and of nothing else" with scenarios {
   with_server(() => {
@@ -122,12 +125,55 @@ test "the screen hears of each change to a shelf, and of nothing else" with scen
   })
 }
 
-test "the screen of someone who's removed is cut off" with scenarios {
+test "a screen that has been quiet for a long time still hears of a change" with scenarios {
   with_server(() => {
     store = open_store()
-    screen = hire(store.boss, "ann").stream("/updates")
+    screen = store.boss.stream("/updates")
     expect hears_of_change(screen)
-    _ = store.boss.delete("/staff/{id_of("ann")}")
-    expect screen.wait_for_close(2s) is not none
+
+    // The library stops waking a stream after a few saves that bring it no news.
+    for _ in 0..20 { _ = signed_in("boss").post("/logout", "") }
+    expect screen.read_for(5m).is_empty()
+    _ = send_count(store.scanner, "beans", 5)
+    expect hears_of_change(screen)
+  })
+}
+
+type Exit = removal | reset | logout
+
+test "a screen is cut off as soon as its session ends, and the others carry on" with scenarios {
+  (exit, is_count_next) = (each(Exit.all), each(false, true))
+  with_server(() => {
+    store = open_store()
+    ann = hire(store.boss, "ann")
+    (screen, other_screen) = (ann.stream("/updates"), store.boss.stream("/updates"))
+    expect hears_of_change(screen) and hears_of_change(other_screen)
+    for _ in 0..20 { _ = signed_in("boss").post("/logout", "") }  // This puts both to sleep.
+
+    ended = match exit {
+      :removal => store.boss.delete("/staff/{id_of("ann")}")
+      :reset => use_code(forget_password("ann"), "a newer password")
+      :logout => ann.post("/logout", "")
+    }
+
+    expect ended.status() == 204
+    if is_count_next { _ = send_count(store.scanner, "beans", 5) }
+    expect screen.read_for(2s).is_empty()
+    expect screen.wait_for_close(0s) is not none
+    expect ann.stream("/updates").response.status() == 401
+
+    if not is_count_next { _ = send_count(store.scanner, "beans", 5) }
+    expect hears_of_change(other_screen)
+  })
+}
+
+test "logging out leaves that person's other screens on" with scenarios {
+  with_server(() => {
+    store = open_store()
+    screen = signed_in("boss").stream("/updates")
+    expect hears_of_change(screen)
+    expect store.boss.post("/logout", "").status() == 204
+    _ = send_count(store.scanner, "beans", 5)
+    expect hears_of_change(screen)
   })
 }

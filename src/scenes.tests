@@ -44,6 +44,12 @@ pub fn invitation_for(manager: TestClient, name: Str) -> Text {
   })
 }
 
+pub fn forget_password(name: Str) -> Text {
+  code_mailed_to(name, () => {
+    expect anonymous().post("/forgot", address_of(name)).status() == 202
+  })
+}
+
 pub fn use_code(code: Str, password: Str) -> Reply {
   anonymous().post("/reset", json.object().put("code", code).put("password", password).finish())
 }
