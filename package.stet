@@ -6,3 +6,4 @@ limits src/main.stet
   may read $BACKUP_SENT
   may edit ($DATA or data)
   may connect to $SMTP
+  nobody may use saved_state.Tx.skip_proof

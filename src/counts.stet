@@ -5,7 +5,7 @@ import server/http { Request, Response, SignedIn }
 import server/verbs { Verbs }
 import ./picking { Units }
 import ./shelf { Count }
-import ./state { database, Sku }
+import ./state { database, scanner_of, Sku }
 import ./views
 
 pub fn add_routes(edit router: http.Router<Text>) {
@@ -19,8 +19,9 @@ data NewCount is json.Json { units: Units }
 
 fn record(scanner: SignedIn<Text>, request: Request, sku: Sku, new: NewCount) -> Response {
   database.write(request, scanner, (state, tx) => {
+    scanner_id = scanner_of(tx) else fail error.forbidden()
     var shelf = error.found(state.shelves.get(sku))
-    shelf.count = Count(new.units, tx.now, scanner_id: tx.user_id.trim_prefix("key:"))
+    shelf.count = Count(new.units, tx.now, scanner_id)
     state.shelves.put(sku, shelf)
     http.json_of(200, views.of_shelf(sku, shelf))
   })

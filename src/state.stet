@@ -1,9 +1,12 @@
 // The stored data, and the rules that every change to it has to follow.
 import server/saved_state { Tx }
 import server/store
-import ./shelf { Shelf }
+import ./shelf { Count, Product, Shelf }
 
 pub const manager_role = 1
+
+// The id of the scanner that's making this change, if it's a scanner that is.
+pub fn scanner_of(tx: Tx) -> Str? { tx.user_id.strip_prefix("key:") }
 
 // The code that a scanner reads from a shelf's label.
 pub type Sku = Text where 1 <= it.size <= 64 and it.bytes.all(byte => is_sku_byte(byte))
@@ -53,15 +56,64 @@ pub State is saved_state.Stored {
       shelves.all_changes(before.shelves, (_, was, now) => was?.product == now?.product)
     tx.guard_rule("only a manager changes a product", same_products or tx.role >= manager_role)
 
-    // A count may be over capacity, and so may a shelf whose facing has been narrowed.
-    restocks_fit = shelves.all_changes(before.shelves, (_, was, now) => {
+    // A count only goes when its product does.
+    counts_stay = shelves.all_changes(before.shelves, (_, was, now) => {
       shelf = now else return true
-      count = shelf.count else return true
-      is_restock = count.on_shelf > count.units and shelf.count != was?.count
-      not is_restock or count.on_shelf <= shelf.product.capacity
+      shelf.count is not none or was?.count is none
     })
 
+    kept_counts_stay = tx.keeps_rule("a shelf never loses its count", counts_stay)
+    proved require kept_counts_stay
+
+    scanners_count = all_restocks(before, after, tx, (was, count, _) => {
+      was is some(earlier)
+        and (count.units, count.at) == (earlier.units, earlier.at)
+        and count.scanner_id == earlier.scanner_id
+    })
+
+    kept_scanners_count = tx.keeps_rule("only a scanner counts a shelf", scanners_count)
+    proved require kept_scanners_count
+
+    // If `on_shelf` fell, cases that have been put out would be asked for again.
+    filled_once = all_restocks(before, after, tx, (was, count, product) => {
+      earlier = was else return true
+      added = count.on_shelf - earlier.on_shelf
+      added >= 0 and added % product.pack_size == 0
+    })
+
+    kept_filled_once = tx.keeps_rule("a restock only adds whole cases", filled_once)
+    proved require kept_filled_once
+
+    // A count may be over capacity, and so may a shelf whose facing has been narrowed.
+    restocks_fit =
+      all_restocks(before, after, tx, (_, count, product) => count.on_shelf <= product.capacity)
     kept_restocks_fit = tx.keeps_rule("a restock never overfills a shelf", restocks_fit)
     proved require kept_restocks_fit
+
+    is_staff = tx.user_id != "" and scanner_of(tx) is none
+    tx.guard_rule(
+      "only staff put cases out",
+      all_restocks(before, after, tx, (_, _, _) => is_staff),
+    )
   }
+}
+
+// Tests each restock in a change, given the shelf's count before and after, and its product. Any
+// edit to a count is held to be a restock unless it's a scanner's new count, so none escapes.
+inline fn all_restocks(
+  before: State,
+  after: State,
+  tx: Tx,
+  rule: fn(Count?, Count, Product) -> Bool,
+) -> Bool {
+  after.shelves.all_changes(before.shelves, (_, was, now) => {
+    shelf = now else return true
+    count = shelf.count else return true
+    was?.count == count or is_new_count(count, tx) or rule(was?.count, count, shelf.product)
+  })
+}
+
+// A new count is in the name of the scanner that's sending it, and carries nothing over.
+fn is_new_count(count: Count, tx: Tx) -> Bool {
+  scanner_of(tx) == count.scanner_id and count.at == tx.now and count.on_shelf == count.units
 }

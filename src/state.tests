@@ -1,34 +1,97 @@
 // These break each rule on purpose. The routes never do, so nothing else would notice if a rule
 // were weakened.
-import ./shelf { Count, Product }
 
-const beans = Product { name: "Beans", location: "A1", capacity: 30, pack_size: 12 }
+const beans = Product { name: "Beans", location: "A1", capacity: 30, pack_size: 6 }
+const now = Moment.epoch() + 1h
 
-// Whether the rules let someone who isn't a manager make this edit to a store that sells beans.
-fn is_allowed(make_edit: fn(edit State)) -> Bool {
+// Five were counted an hour ago, and a case has been put out since.
+const last_count = Count { units: 5, on_shelf: 11, at: Moment.epoch(), scanner_id: "aisles" }
+
+table Author | user_id: Str | role: Int {
+  manager    | "boss"       | manager_role
+  worker     | "ann"        | 0
+  scanner    | "key:aisles" | 0
+  nobody     | ""           | 0
+}
+
+// The rule that this edit breaks, or "", in a store whose beans are counted and whose peas aren't.
+fn broken_by(author: Author, make_edit: fn(edit State)) -> Text {
   var before = State {}
-  before.shelves.put("beans", Shelf { product: beans })
-  var after = copy before, tx = saved_state.fake_tx("ann", Moment.epoch())
+  before.shelves.put("beans", Shelf { product: beans, count: last_count })
+  before.shelves.put("peas", Shelf { product: Product { ..beans, name: "Peas" } })
+  var after = copy before, tx = saved_state.fake_tx(author.user_id, now, author.role)
   make_edit(edit after)
   saved_state.run_rules(before, after, edit tx)
-  tx.broken_rule is none
+  tx.broken_rule?.text() else ""
 }
+
+fn broken_by_count(author: Author, count: Count?, sku: Str = "beans") -> Text {
+  broken_by(author, state => {
+    _ = state.shelves.update(sku, shelf => { shelf.count = count })
+  })
+}
+
+fn restocked_to(on_shelf: Size) -> Count { Count { ..last_count, on_shelf } }
 
 test "only a manager changes a product" {
-  wider = Shelf { product: Product { ..beans, capacity: 31 } }
-  expect is_allowed(state => state.shelves.put("beans", Shelf { product: beans }))
-  expect not is_allowed(state => state.shelves.put("beans", wider))
-  expect not is_allowed(state => state.shelves.put("peas", wider))
-  expect not is_allowed(state => state.shelves.remove("beans"))
+  author = each(Author.all)
+  broken = if author is :manager { "" } else { "only a manager changes a product" }
+  wider = Shelf { product: Product { ..beans, capacity: 31 }, count: last_count }
+  expect broken_by_count(author, last_count) == ""
+  expect broken_by(author, state => state.shelves.put("beans", wider)) == broken
+  expect broken_by(author, state => state.shelves.put("corn", Shelf { product: beans })) == broken
+  expect broken_by(author, state => state.shelves.remove("beans")) == broken
 }
 
-fn is_allowed_level(units: Size, on_shelf: Size) -> Bool {
-  count = Count { units, on_shelf, at: Moment.epoch(), scanner_id: "aisles" }
-  is_allowed(state => state.shelves.put("beans", Shelf { product: beans, count }))
+test "a shelf never loses its count" {
+  expect broken_by_count(each(Author.all), none) == "a shelf never loses its count"
+}
+
+test "only a scanner counts a shelf, however many it finds" {
+  (author, sku, units) = (each(Author.all), each("beans", "peas"), each(0, 5, 17, 31))
+  count = Count(units, now, scanner_id: each("aisles", author.user_id))
+  is_honest = author is :scanner and count.scanner_id == "aisles"
+  expect broken_by_count(author, count, sku)
+    == if is_honest { "" } else { "only a scanner counts a shelf" }
+}
+
+test "a count can't be backdated, be another scanner's, or carry cases over" {
+  count = each(Count(7, Moment.epoch(), "aisles"), Count(7, now, "spare"), Count {
+    ..Count(7, now, "aisles"),
+    on_shelf: 13,
+  })
+
+  expect broken_by_count(:scanner, count) == "only a scanner counts a shelf"
+}
+
+test "a restock can't change what was counted" {
+  count = each(
+    Count { ..last_count, units: 17, on_shelf: 17 },
+    Count { ..last_count, units: 35, on_shelf: 35 },
+    Count { ..restocked_to(17), at: now },
+    Count { ..restocked_to(17), scanner_id: "spare" },
+  )
+
+  expect broken_by_count(:worker, count) == "only a scanner counts a shelf"
+}
+
+test "a restock only adds whole cases" {
+  author = each(Author.manager, :worker)
+  expect broken_by_count(author, restocked_to(17)) == ""
+  expect broken_by_count(author, restocked_to(each(5, 10, 12))) == "a restock only adds whole cases"
 }
 
 test "a restock never overfills a shelf" {
-  expect is_allowed_level(6, 30)
-  expect not is_allowed_level(7, 31)
-  expect is_allowed_level(31, 31)
+  expect broken_by_count(:worker, restocked_to(29)) == ""
+  expect broken_by_count(:worker, restocked_to(35)) == "a restock never overfills a shelf"
+
+  for (capacity, broken) in [(17, ""), (16, "a restock never overfills a shelf")] {
+    narrowed = Shelf { product: Product { ..beans, capacity }, count: restocked_to(17) }
+    expect broken_by(:manager, state => state.shelves.put("beans", narrowed)) == broken
+  }
+}
+
+test "only staff put cases out" {
+  author = each(Author.scanner, :nobody)
+  expect broken_by_count(author, restocked_to(17)) == "only staff put cases out"
 }
