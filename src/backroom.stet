@@ -17,11 +17,11 @@ pub fn add_routes(edit router: http.Router<Text>) {
 }
 
 fn list_picks(_: SignedIn<Text>, request: Request, wanted: PageWanted) -> ShelfPage {
-  database.read(request, state => views.page_of(state.shelves.all_by(it => it.to_pick), wanted))
+  database.read(request, state => views.picks(state, wanted))
 }
 
 fn list_flags(_: SignedIn<Text>, request: Request, wanted: PageWanted) -> ShelfPage {
-  database.read(request, state => views.page_of(state.shelves.all_by(it => it.flagged), wanted))
+  database.read(request, state => views.flags(state, wanted))
 }
 
 // Unlike `updates.notify_on_change`, this checks the caller's session before each event, so the

@@ -16,7 +16,7 @@ pub fn add_routes(edit router: http.Router<Text>) {
 }
 
 fn list(_: SignedIn<Text>, request: Request, wanted: PageWanted) -> ShelfPage {
-  database.read(request, state => views.page_of(state.shelves.all(), wanted))
+  database.read(request, state => views.products(state, wanted))
 }
 
 fn show(_: SignedIn<Text>, sku: Sku) -> ShelfView {

@@ -13,16 +13,29 @@ pub type Sku = Text where 1 <= it.size <= 64 and it.bytes.all(byte => is_sku_byt
 
 fn is_sku_byte(byte: u8) -> Bool { byte.is_letter() or byte.is_digit() or byte is '-' | '_' }
 
+// What puts a shelf on each list, in the spec's terms and without the code's arithmetic.
+spec fn has_room_for_case(shelf: Shelf) -> Bool {
+  shelf.count is some(count) and count.on_shelf + shelf.product.pack_size <= shelf.product.capacity
+}
+
+spec fn is_over_capacity(shelf: Shelf) -> Bool {
+  shelf.count is some(count) and count.on_shelf > shelf.product.capacity
+}
+
 // The shelves that need someone's attention, by location.
 pub data ShelfIndexes { to_pick: store.Index<Text>, flagged: store.Index<Text> }
 
 pub ShelfIndexes is store.Indexes<Text, Shelf> {
   fn add_keys(edit self, _sku: Text, shelf: Shelf) {
-    // No shelf that a case fits on, or that's over capacity, is left off its list.
-    claim if shelf.count is some(count) {
-      gap = shelf.product.capacity - count.on_shelf
-      (gap < shelf.product.pack_size or @to_pick.has(shelf.product.location))
-        and (gap >= 0 or @flagged.has(shelf.product.location))
+    // A shelf is filed under its own location, on just the list that it belongs on.
+    claim every key: Text {
+      @to_pick.has(key)
+        == ((old @to_pick).has(key) or key == shelf.product.location and has_room_for_case(shelf))
+    }
+
+    claim every key: Text {
+      @flagged.has(key)
+        == ((old @flagged).has(key) or key == shelf.product.location and is_over_capacity(shelf))
     }
 
     pick = shelf.pick() else return
@@ -37,6 +50,22 @@ pub type State {
 }
 
 pub State is store.Tables
+
+pub type ByLocation = store.Iter<Text, Shelf, store.InMemory, store.ByIndex<Text>>
+
+pub fn State.shelves_to_pick(self) -> ByLocation { @shelves.all_by(it => it.to_pick) }
+pub fn State.flagged_shelves(self) -> ByLocation { @shelves.all_by(it => it.flagged) }
+
+// No gap is left off the pick list, and nobody is sent to a shelf that has no room for a case.
+pub proof fn pick_list_is_exact(state: State, sku: Text) {
+  claim state.shelves_to_pick().keys().has(sku)
+    == (state.shelves.row(sku) is some(shelf) and has_room_for_case(shelf))
+}
+
+pub proof fn flags_are_exact(state: State, sku: Text) {
+  claim state.flagged_shelves().keys().has(sku)
+    == (state.shelves.row(sku) is some(shelf) and is_over_capacity(shelf))
+}
 
 pub const database = saved_state.Database<State>.new()
 

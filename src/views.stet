@@ -4,7 +4,7 @@ import server/http
 import server/members
 import server/store
 import ./shelf { Shelf }
-import ./state { manager_role }
+import ./state { manager_role, State }
 
 // `is_invited` means that they haven't chosen a password yet.
 pub data MemberView is json.Json { id: Text, email: Text, is_manager: Bool, is_invited: Bool }
@@ -34,21 +34,27 @@ pub data ShelfView {
 pub ShelfView is json.Json { writes_null = true }
 
 pub fn of_shelf(sku: Str, shelf: Shelf) -> ShelfView {
+  // Staff are sent to the right place, for the right product.
+  claim result.sku == sku
+    and result.name == shelf.product.name
+    and result.location == shelf.product.location
   claim result.capacity == shelf.product.capacity and result.pack_size == shelf.product.pack_size
   claim result.count?.units == shelf.count?.units
     and result.count?.on_shelf == shelf.count?.on_shelf
+  claim result.count?.at == shelf.count?.at and result.count?.scanner_id == shelf.count?.scanner_id
   claim (result.pick is none) == (shelf.count is none)
 
   // The spec's rules hold of the numbers that staff read, whatever has been put out since the
   // count.
   claim if result.count is some(count) and result.pick is some(pick) {
     if count.on_shelf > result.capacity {
-      pick.is_flagged and pick.cases == 0
+      pick.is_flagged and pick.cases == 0 and pick.room_left == 0
     } else {
       not pick.is_flagged
         and pick.cases >= 0
         and count.units <= count.on_shelf
-        and 0 <= result.capacity - count.on_shelf - pick.cases * result.pack_size < result.pack_size
+        and count.on_shelf + pick.cases * result.pack_size + pick.room_left == result.capacity
+        and 0 <= pick.room_left < result.pack_size
     }
   }
 
@@ -80,7 +86,29 @@ pub data PageWanted is http.Query { from: Text = "", limit: PageSize = 200 }
 pub data ShelfPage { items: List<ShelfView>, next: Text? }
 pub ShelfPage is json.Json { writes_null = true }
 
-pub fn page_of<Order: store.Order<Text, Shelf, store.InMemory>>(
+pub fn picks(state: State, wanted: PageWanted) -> ShelfPage {
+  claim every item in result.items { is_stored(item, state) }
+
+  page_of(state.shelves_to_pick(), wanted)
+}
+
+pub fn flags(state: State, wanted: PageWanted) -> ShelfPage {
+  claim every item in result.items { is_stored(item, state) }
+
+  page_of(state.flagged_shelves(), wanted)
+}
+
+pub fn products(state: State, wanted: PageWanted) -> ShelfPage {
+  claim every item in result.items { is_stored(item, state) }
+
+  page_of(state.shelves.all(), wanted)
+}
+
+spec fn is_stored(item: ShelfView, state: State) -> Bool {
+  state.shelves.row(item.sku) is some(shelf) and item == of_shelf(item.sku, shelf)
+}
+
+fn page_of<Order: store.Order<Text, Shelf, store.InMemory>>(
   take shelves: store.Iter<Text, Shelf, store.InMemory, Order>,
   wanted: PageWanted,
 ) -> ShelfPage {
