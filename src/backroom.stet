@@ -6,8 +6,8 @@ import server/http { Request, Response, SignedIn }
 import server/rules
 import server/updates
 import server/verbs { Verbs }
-import ./state { database, Sku }
-import ./views { PageWanted, ShelfPage }
+import ./state { database, Sku, State }
+import ./views { PageWanted, ShelfPage, ShelfView }
 
 pub fn add_routes(edit router: http.Router<Text>) {
   router.read("GET /picks", list_picks)
@@ -55,12 +55,36 @@ data Restock is json.Json { cases: SomeCases }
 // It may be for only part of the pick, as when the backroom has run short.
 fn restock(caller: SignedIn<Text>, request: Request, sku: Sku, done: Restock) -> Response {
   database.write(request, caller, (state, _) => {
-    var shelf = error.found(state.shelves.get(sku))
-    if not shelf.restock(done.cases) {
-      fail error.conflict("That's more cases than this shelf's pick.", code: "no_room")
-    }
-
-    state.shelves.put(sku, shelf)
-    http.json_of(200, views.of_shelf(sku, shelf))
+    http.json_of(200, save_restock(edit state, sku, done.cases))
   })
+}
+
+fn save_restock(edit state: State, sku: Sku, cases: SomeCases) -> ShelfView {
+  spec before = (old state).shelves.row(sku)
+
+  // A report is taken exactly when the shelf has been counted and the cases fit.
+  claim succeeds
+    == (before is some(was)
+      and was.count is some(count)
+      and count.on_shelf + cases * was.product.pack_size <= was.product.capacity)
+
+  // Just those cases come off the stored shelf's pick, and the reply shows what's left.
+  claim if succeeds {
+    state.shelves.differs_only_at((old state).shelves, sku)
+      and before is some(was)
+      and state.shelves.row(sku) is some(shelf)
+      and shelf.product == was.product
+      and was.count is some(earlier)
+      and shelf.count is some(count)
+      and count.on_shelf == earlier.on_shelf + cases * was.product.pack_size
+      and result == views.of_shelf(sku, shelf)
+  }
+
+  var shelf = error.found(state.shelves.get(sku))
+  if not shelf.restock(cases) {
+    fail error.conflict("That's more cases than this shelf's pick.", code: "no_room")
+  }
+
+  state.shelves.put(sku, shelf)
+  views.of_shelf(sku, shelf)
 }

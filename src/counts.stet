@@ -2,11 +2,12 @@
 import error
 import json
 import server/http { Request, Response, SignedIn }
+import server/saved_state { Tx }
 import server/verbs { Verbs }
 import ./picking { Units }
 import ./shelf { Count }
-import ./state { database, scanner_of, Sku }
-import ./views
+import ./state { database, scanner_of, Sku, State }
+import ./views { ShelfView }
 
 pub fn add_routes(edit router: http.Router<Text>) {
   // With `:finish`, a busy server still saves the count of a scanner that has gone out of range.
@@ -19,10 +20,27 @@ data NewCount is json.Json { units: Units }
 
 fn record(scanner: SignedIn<Text>, request: Request, sku: Sku, new: NewCount) -> Response {
   database.write(request, scanner, (state, tx) => {
-    scanner_id = scanner_of(tx) else fail error.forbidden()
-    var shelf = error.found(state.shelves.get(sku))
-    shelf.count = Count(new.units, tx.now, scanner_id)
-    state.shelves.put(sku, shelf)
-    http.json_of(200, views.of_shelf(sku, shelf))
+    http.json_of(200, save_count(edit state, tx, sku, new.units))
   })
+}
+
+fn save_count(edit state: State, tx: Tx, sku: Sku, units: Units) -> ShelfView {
+  // A scanner's count of a known product is always taken.
+  claim succeeds == (scanner_of(tx) is not none and (old state).shelves.row(sku) is not none)
+
+  // Counts never add up: the shelf is left with just this one, and the reply shows it.
+  claim if succeeds {
+    state.shelves.differs_only_at((old state).shelves, sku)
+      and state.shelves.row(sku) is some(shelf)
+      and shelf.product == (old state).shelves.row(sku)?.product
+      and shelf.count?.units == units
+      and shelf.count?.on_shelf == units
+      and result == views.of_shelf(sku, shelf)
+  }
+
+  scanner_id = scanner_of(tx) else fail error.forbidden()
+  var shelf = error.found(state.shelves.get(sku))
+  shelf.count = Count(units, tx.now, scanner_id)
+  state.shelves.put(sku, shelf)
+  views.of_shelf(sku, shelf)
 }

@@ -5,7 +5,7 @@ import server/http { Request, Response, SignedIn, Staff }
 import server/verbs { Verbs }
 import ./picking { PackSize, Units }
 import ./shelf { Location, Product, ProductName, Shelf }
-import ./state { database, Sku }
+import ./state { database, Sku, State }
 import ./views { PageWanted, ShelfPage, ShelfView }
 
 pub fn add_routes(edit router: http.Router<Text>) {
@@ -40,10 +40,21 @@ fn save(manager: Staff<Text>, request: Request, sku: Sku, form: ProductForm) -> 
 
   database.write(request, manager, (state, _) => {
     status: u16 = if state.shelves.has(sku) { 200 } else { 201 }
-    shelf = Shelf { product, count: state.shelves.get(sku)?.count }
-    state.shelves.put(sku, shelf)
-    http.json_of(status, views.of_shelf(sku, shelf))
+    http.json_of(status, put_product(edit state, sku, product))
   })
+}
+
+fn put_product(edit state: State, sku: Sku, product: Product) -> ShelfView {
+  // What's on the shelf stays as it was, so cases that have been put out aren't asked for again.
+  claim state.shelves.differs_only_at((old state).shelves, sku)
+    and state.shelves.row(sku) is some(shelf)
+    and shelf.product == product
+    and shelf.count == (old state).shelves.row(sku)?.count
+    and result == views.of_shelf(sku, shelf)
+
+  shelf = Shelf { product, count: state.shelves.get(sku)?.count }
+  state.shelves.put(sku, shelf)
+  views.of_shelf(sku, shelf)
 }
 
 fn remove(manager: Staff<Text>, request: Request, sku: Sku) -> Response {
