@@ -44,6 +44,9 @@ fn watch(caller: SignedIn<Text>, edit out: http.Stream, request: Request) {
 
 // `told` is the last revision that this screen heard of. It reads its lists again at each event.
 fn tell_of_change(revision: Int, edit told: Int?, edit events: List<sse.Event>) {
+  claim told == revision
+  claim events.size == old events.size + if old told == revision { 0 } else { 1 }
+
   if told == revision { return }
   events.push(sse.Event { name: "changed", data: "1" })
   told = revision

@@ -79,11 +79,15 @@ pub State is saved_state.Stored {
   }
 
   fn rules(before: State, after: State, edit tx: Tx) {
-    State { shelves, revision: _ } = after  // A new table won't compile until it's listed here.
+    State { shelves, revision } = after  // A new table won't compile until it's listed here.
 
     same_products =
       shelves.all_changes(before.shelves, (_, was, now) => was?.product == now?.product)
     tx.guard_rule("only a manager changes a product", same_products or tx.role >= manager_role)
+
+    is_announced = shelves.all_changes(before.shelves, (_, _, _) => revision > before.revision)
+    kept_is_announced = tx.keeps_rule("a change to a shelf raises the revision", is_announced)
+    proved require kept_is_announced
 
     // A count only goes when its product does.
     counts_stay = shelves.all_changes(before.shelves, (_, was, now) => {

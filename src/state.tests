@@ -95,3 +95,12 @@ test "only staff put cases out" {
   author = each(Author.scanner, :nobody)
   expect broken_by_count(author, restocked_to(17)) == "only staff put cases out"
 }
+
+test "a change to a shelf raises the revision" {
+  broken = broken_by(:manager, state => {
+    state.shelves.remove("beans")
+    state.revision -= 1  // This cancels out what `add_to_change` adds.
+  })
+
+  expect broken == "a change to a shelf raises the revision"
+}
