@@ -9,6 +9,9 @@ import ./state { database, Sku, State }
 import ./views { PageWanted, ShelfPage, ShelfView }
 
 pub fn add_routes(edit router: http.Router<Text>) {
+  // Only a manager changes a product.
+  claim before http.Router.adds(_, route, _) { route.entry is :staff or not route.writes }
+
   router.read("GET /products", list)
   router.read("GET /products/:sku", show)
   router.write("PUT /products/:sku", save)

@@ -12,6 +12,9 @@ const store_team = "store"
 const max_scanners = 1_000
 
 pub fn add_routes(edit router: http.Router<Text>) {
+  // Only a manager sees or changes which scanners have keys.
+  claim before http.Router.adds(_, route, _) { route.entry is :staff }
+
   router.read("GET /scanners", list)
   router.with(members.slow, group => group.write("POST /scanners", add))
   router.write("DELETE /scanners/:id", revoke)

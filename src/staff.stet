@@ -10,6 +10,9 @@ import ./state { database, manager_role }
 import ./views
 
 pub fn add_routes(edit router: http.Router<Text>) {
+  // Only a manager sees or changes who works here.
+  claim before http.Router.adds(_, route, _) { route.entry is :staff }
+
   router.read("GET /staff", list)
   router.write("POST /staff", invite)
   router.write("DELETE /staff/:id", remove)
