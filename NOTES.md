@@ -22,6 +22,8 @@
 - A capacity may be 0, or smaller than a pack. Such a shelf is never picked for.
 - A SKU is 1 to 64 ASCII letters, digits, hyphens and underscores, and case matters. A name has up to 200 characters, and a location up to 100.
 - Locations are sorted as text, so write A02 to have it come before A10.
-- An invitation lasts a week, and inviting someone again before they accept sends a new one. A reset code lasts an hour, and using it signs that person out everywhere. Nobody is mailed a second reset code within ten minutes of an unused one.
+- An invitation lasts a week. Inviting someone again before they accept sends a new one and ends the old, and so does `POST /forgot` until the week is up.
+- A reset code lasts an hour, and using it signs that person out everywhere. Nobody is mailed a second reset code within ten minutes of an unused one, and the second ends the first.
+- An open `GET /updates` is sent nothing more once its session has ended, by a logout, a reset, a removal or age.
 - A manager can remove anyone else, including another manager, but not themselves.
 - A scanner's key works until it's revoked, even after the manager who made it has left. The store may have 1,000.

@@ -1,8 +1,10 @@
 import tasks
-import server/scenarios { anonymous, day, kill, power_loss, set_peer, start, wait }
+import server/scenarios {
+  anonymous, checkpoint, consistently, day, kill, power_loss, set_peer, start, wait,
+}
 import ./scenes {
-  address_of, id_of, use_code, code_mailed_to, hire, invitation_for, signed_in, save_product,
-  try_login, with_server,
+  address_of, id_of, use_code, code_mailed_to, forget_password, hire, invitation_for, signed_in,
+  save_product, try_login, with_server,
 }
 
 test "a new hire chooses a password by mail, and isn't a manager" with scenarios {
@@ -15,6 +17,39 @@ test "a new hire chooses a password by mail, and isn't a manager" with scenarios
     ann = signed_in("ann")
     expect ann.post("/staff", address_of("bo")).status() == 403
     expect save_product(ann, "beans", 30, 12).status() == 403
+  })
+}
+
+test "an invitation ends after a week, and then only a manager can send another" with scenarios {
+  with_server(() => {
+    boss = signed_in("boss")
+    (anns, bos) = (invitation_for(boss, "ann"), invitation_for(boss, "bo"))
+    wait(day * 7 - 1m)
+    expect use_code(anns, "ann password").status() == 204
+    wait(2m)
+    expect use_code(bos, "bo password").status() == 403
+
+    since = checkpoint()
+    expect anonymous().post("/forgot", address_of("bo")).status() == 202
+    expect consistently(20s, () => since.outgoing_calls("MAIL").is_empty())
+    expect hire(boss, "bo").get("/picks").status() == 200
+  })
+}
+
+type Asker = manager | new_hire
+
+test "an invitation that's sent again has a new code and a new week" with scenarios {
+  asker = each(Asker.all)
+  with_server(() => {
+    boss = signed_in("boss")
+    first = invitation_for(boss, "ann")
+    wait(day * 6)
+    second = if asker is :manager { invitation_for(boss, "ann") } else { forget_password("ann") }
+    expect use_code(first, "a thief's password").status() == 403
+
+    wait(day * 6)
+    expect use_code(second, "ann password").status() == 204
+    expect boss.get("/staff").int_at("staff.size") == 2
   })
 }
 
