@@ -25,5 +25,6 @@
 - An invitation lasts a week. Inviting someone again before they accept sends a new one and ends the old, and so does `POST /forgot` until the week is up.
 - A reset code lasts an hour, and using it signs that person out everywhere. Nobody is mailed a second reset code within ten minutes of an unused one, and the second ends the first.
 - An open `GET /updates` is sent nothing more once its session has ended, by a logout, a reset, a removal or age.
-- A manager can remove anyone else, including another manager, but not themselves.
+- A manager can remove anyone else, including another manager, but not themselves. The settings add an address as a manager only once, so a restart doesn't bring a removed one back or undo a reset. Nor do they promote someone who's already on the staff.
 - A scanner's key works until it's revoked, even after the manager who made it has left. The store may have 1,000.
+- An invitation also outlasts the manager who sent it. When a manager leaves, look through `GET /staff` and `GET /scanners` for any way in that they could still use.

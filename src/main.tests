@@ -2,7 +2,7 @@
 import tasks
 import server/access_test { Customer }
 import server/request_search
-import server/scenarios { Reply, TestClient, kill, power_loss, start, start_command }
+import server/scenarios { Reply, TestClient, kill, power_loss, start, start_command, wait }
 import ./scenes {
   add_scanner, hire, id_of, listed, open_store, put_out, save_product, scanner_with, send_count,
   signed_in, with_server,
@@ -51,6 +51,48 @@ test "a count, a restock and a new capacity that arrive together never overfill 
     shelf = store.boss.get("/products/beans")
     expect shelf.int_at("count.on_shelf") == 10 and shelf.int_at("capacity") == 23
     expect listed(store.boss, "/picks") == "beans:1"
+  })
+}
+
+test "whatever fails, an acknowledged removal or revocation keeps them out" with scenarios {
+  with_server(() => {
+    store = open_store()
+    ann = hire(store.boss, "ann")
+    (ann_id, scanner_id) = (id_of("ann"), store.boss.get("/scanners").text_at("scanners.0.id"))
+    (removed, revoked) = simulate(
+      () => tasks.all(
+        () => store.boss.delete("/staff/{ann_id}"),
+        () => store.boss.delete("/scanners/{scanner_id}"),
+      )
+    )
+
+    power_loss()
+    start([])
+    if removed.end is :status(204) { expect ann.get("/picks").status() == 401 }
+    if revoked.end is :status(204) { expect send_count(store.scanner, "beans", 5).status() == 401 }
+  })
+}
+
+test "a write that's on its way when its sender loses access isn't saved" with scenarios {
+  // The change itself refuses a short upload. The library drops a longer one before that starts.
+  (upload_time, refusal) = each((1s, 401), (4s, 503))
+  with_server(() => {
+    store = open_store()
+    ann = hire(store.boss, "ann")
+    (ann_id, scanner_id) = (id_of("ann"), store.boss.get("/scanners").text_at("scanners.0.id"))
+    _ = send_count(store.scanner, "beans", 5)
+    (restocked, counted, _) = tasks.all(
+      () => put_out(ann.with_slow_body(upload_time), "beans", 1),
+      () => send_count(store.scanner.with_slow_body(upload_time), "beans", 30),
+      () => {
+        wait(100ms)
+        expect store.boss.delete("/staff/{ann_id}").status() == 204
+        expect store.boss.delete("/scanners/{scanner_id}").status() == 204
+      },
+    )
+
+    expect restocked.status() == refusal and counted.status() == refusal
+    expect listed(store.boss, "/picks") == "beans:2"
   })
 }
 

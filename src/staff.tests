@@ -1,10 +1,10 @@
 import tasks
 import server/scenarios {
-  anonymous, checkpoint, consistently, day, kill, power_loss, set_peer, start, wait,
+  TestClient, anonymous, checkpoint, consistently, day, kill, power_loss, set_peer, start, wait,
 }
 import ./scenes {
-  address_of, id_of, use_code, code_mailed_to, forget_password, hire, invitation_for, signed_in,
-  save_product, try_login, with_server,
+  address_of, id_of, use_code, code_mailed_to, forget_password, hire, open_store, send_count,
+  invitation_for, signed_in, save_product, try_login, with_server,
 }
 
 test "a new hire chooses a password by mail, and isn't a manager" with scenarios {
@@ -109,10 +109,65 @@ test "removing someone who never accepted ends their invitation" with scenarios 
   })
 }
 
+fn restart_with_manager(name: Str) {
+  kill()
+  start(["MANAGER_EMAIL={name}@example.com", "MANAGER_PASSWORD={name} password"])
+}
+
+// Adds a second manager, who removes the first.
+fn replace_boss() -> TestClient {
+  restart_with_manager("heir")
+  heir = signed_in("heir")
+  expect heir.delete("/staff/{id_of("boss")}").status() == 204
+  heir
+}
+
+test "a removed manager stays out, though the server's settings still name them" with scenarios {
+  spelling = each("boss", "Boss")
+  with_server(() => {
+    boss = signed_in("boss")
+    heir = replace_boss()
+    restart_with_manager(spelling)
+    expect boss.get("/picks").status() == 401
+    expect try_login(spelling, "{spelling} password").status() == 401
+    expect heir.get("/staff").int_at("staff.size") == 1
+
+    // If they're hired again, it's as ordinary staff.
+    rehired = hire(heir, "boss")
+    restart_with_manager(spelling)
+    expect rehired.get("/picks").status() == 200 and rehired.get("/staff").status() == 403
+  })
+}
+
+test "the settings don't promote a member of staff, or undo a manager's reset" with scenarios {
+  with_server(() => {
+    ann = hire(signed_in("boss"), "ann")
+    expect use_code(forget_password("boss"), "a newer password").status() == 204
+    restart_with_manager("boss")
+    expect try_login("boss", "boss password").status() == 401
+    restart_with_manager("ann")
+    expect ann.get("/staff").status() == 403
+  })
+}
+
+test "a scanner's key and an invitation outlast the manager who made them" with scenarios {
+  with_server(() => {
+    store = open_store()
+    code = invitation_for(store.boss, "ann")
+    heir = replace_boss()
+    wait(day * 2)  // for the library to clear up after the removal
+    expect send_count(store.scanner, "beans", 5).status() == 200
+    expect use_code(code, "ann password").status() == 204
+
+    id = heir.get("/scanners").text_at("scanners.0.id")
+    expect heir.delete("/scanners/{id}").status() == 204
+    expect send_count(store.scanner, "beans", 5).status() == 401
+  })
+}
+
 test "a manager can be replaced, but the store always keeps one" with scenarios {
   with_server(() => {
-    kill()
-    start(["MANAGER_EMAIL=heir@example.com", "MANAGER_PASSWORD=heir password"])
+    restart_with_manager("heir")
     managers = [signed_in("boss"), signed_in("heir")]
     ids = [id_of("boss"), id_of("heir")]
     expect managers[0].delete("/staff/{ids[0]}").status() == 409
