@@ -1,7 +1,8 @@
-import server/scenarios { anonymous, checkpoint, consistently, day, wait }
+import server/scenarios { anonymous, checkpoint, consistently, count_writes_containing, day, wait }
+import server/two_worlds
 import ./scenes {
-  address_of, use_code, forget_password, hire, open_store, send_count, signed_in, try_login,
-  with_server,
+  address_of, use_code, forget_password, hire, invitation_for, open_store, put_out, send_count,
+  signed_in, try_login, with_server,
 }
 
 test "a forgotten password is replaced once, which ends the old sessions" with scenarios {
@@ -74,5 +75,47 @@ test "a stranger's address gets the same reply, and no mail" with scenarios {
     since = checkpoint()
     expect anonymous().post("/forgot", address_of("nobody")).status() == 202
     expect consistently(20s, () => since.outgoing_calls("MAIL").is_empty())
+  })
+}
+
+// Anyone who could would know whose password to guess.
+test "a stranger can't tell that an address has an account" with scenarios {
+  two_worlds.run(with_server, worlds => {
+    boss = signed_in("boss")
+    _ = worlds.secretly(owner: boss, outsiders: [anonymous()], () => {
+      use_code(invitation_for(boss, "ann"), "ann password")
+    })
+
+    _ = try_login("ann", "a thief's guess")
+    _ = anonymous().post("/forgot", address_of("ann"))
+  })
+}
+
+test "only a manager can tell who has been invited" with scenarios {
+  two_worlds.run(with_server, worlds => {
+    store = open_store()
+    bo = hire(store.boss, "bo")
+    _ = worlds.secretly(owner: store.boss, outsiders: [bo, store.scanner, anonymous()], () => {
+      store.boss.post("/staff", address_of("ann"))
+    })
+
+    _ = try_login("ann", "a thief's guess")
+    _ = anonymous().post("/forgot", address_of("ann"))
+    _ = bo.post("/staff", address_of("ann"))
+    _ = send_count(store.scanner, "beans", 0)
+    _ = put_out(bo, "beans", 1)
+  })
+}
+
+test "a code only goes to its owner's mail, and no code or password is saved or logged"
+    with scenarios {
+  with_server(() => {
+    since = checkpoint()
+    code = invitation_for(signed_in("boss"), "ann")
+    expect use_code(code, "ann password").status() == 204
+    _ = signed_in("ann")
+    expect since.places_reached(code) == [:mail("ann@example.com")]
+    expect since.places_reached("ann password").is_empty()
+    expect count_writes_containing(code) == 0 and count_writes_containing("ann password") == 0
   })
 }
