@@ -1,7 +1,6 @@
 // The routes for the backroom's screen, which any member of staff may use.
 import error
 import json
-import sse
 import server/http { Request, Response, SignedIn }
 import server/rules
 import server/updates
@@ -24,32 +23,17 @@ fn list_flags(_: SignedIn<Text>, request: Request, wanted: PageWanted) -> ShelfP
   database.read(request, state => views.flags(state, wanted))
 }
 
-// Unlike `updates.notify_on_change`, this checks the caller's session before each event, so the
-// stream ends as soon as the session does.
+// The screen reads its lists again at each event.
 fn watch(caller: SignedIn<Text>, edit out: http.Stream, request: Request) {
-  nothing_told: Int? = none
-  updates.stream(
-    request,
-    rules.caller(caller),
-    updates.Options {},
-    edit out,
-    nothing_told,
-    () => (database.state(), database.members()),
-    (state, told, events) => {
-      tell_of_change(state.revision, edit told, edit events)
-      :wait
-    },
-  )
-}
+  updates.notify_on_change(request, caller.id, edit out, () => {
+    revision = database.state().revision
 
-// `told` is the last revision that this screen heard of. It reads its lists again at each event.
-fn tell_of_change(revision: Int, edit told: Int?, edit events: List<sse.Event>) {
-  claim told == revision
-  claim events.size == old events.size + if old told == revision { 0 } else { 1 }
-
-  if told == revision { return }
-  events.push(sse.Event { name: "changed", data: "1" })
-  told = revision
+    // The server's own check only comes every 30 s. This one follows the read, so nothing that's
+    // saved after a session has ended is announced to it.
+    sessions = database.members().list_sessions(rules.caller(caller))
+    if not sessions.any(session => session.is_current) { return none }
+    revision
+  })
 }
 
 type SomeCases = Int where 1 <= it

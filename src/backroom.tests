@@ -167,13 +167,15 @@ test "a screen is cut off as soon as its session ends, and the others carry on" 
   })
 }
 
-test "logging out leaves that person's other screens on" with scenarios {
+test "logging out cuts off that session's screen, and not the person's others" with scenarios {
   with_server(() => {
     store = open_store()
-    screen = signed_in("boss").stream("/updates")
-    expect hears_of_change(screen)
+    (screen, left_screen) = (signed_in("boss").stream("/updates"), store.boss.stream("/updates"))
+    expect hears_of_change(screen) and hears_of_change(left_screen)
     expect store.boss.post("/logout", "").status() == 204
     _ = send_count(store.scanner, "beans", 5)
+    expect left_screen.read_for(2s).is_empty()
+    expect left_screen.wait_for_close(0s) is not none
     expect hears_of_change(screen)
   })
 }
