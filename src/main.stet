@@ -22,13 +22,13 @@ import ./state { database, manager_role }
 // Only a manager adds people, so nobody can take a stranger's address as their name.
 const store_options = saved_state.Options { members: members.Options { names: :emails } }
 
-fn add_routes(edit router: http.Router<Text>, mail_sender: Str) {
-  // Someone who isn't signed in can only use the routes for getting in.
-  claim before http.Router.adds(_, route, _) {
-    route.entry is :credential | :staff
-      or route.text is "POST /login" | "POST /forgot" | "POST /reset" | "GET /healthz"
-  }
+// Someone who isn't signed in can only use the routes for getting in.
+claim before http.Router.adds(_, route, _) {
+  route.entry is :credential | :staff
+    or route.text is "POST /login" | "POST /forgot" | "POST /reset" | "GET /healthz"
+}
 
+fn add_routes(edit router: http.Router<Text>, mail_sender: Str) {
   accounts.add_routes(edit router)
   backroom.add_routes(edit router)
   counts.add_routes(edit router)
