@@ -33,7 +33,7 @@ Count the shelf, read the pick list, and report the cases that were put out.
 | `POST /products/:sku/counts` `{units}` | scanner | Replaces the shelf's count |
 | `GET /picks` | staff | The shelves that need a case or more, by location |
 | `GET /flags` | staff | The shelves that are over capacity, by location |
-| `GET /updates` | staff | Server-sent events: `changed` at once, and whenever a shelf changes. Read the lists again at each |
+| `GET /updates` | staff | Server-sent events: `changed` at once, and whenever a shelf changes. Read the lists again at each. It ends when the session does |
 | `POST /products/:sku/restocks` `{cases}` | staff | Takes cases that were put out off the pick. More than the pick gets 409 `no_room` |
 | `GET /products`, `GET /products/:sku` | staff | Every shelf by SKU, or one |
 | `PUT /products/:sku` `{name, location, capacity, pack_size}`, `DELETE /products/:sku` | manager | Adds, changes or removes a product. `location` is optional |
@@ -58,13 +58,31 @@ Managers are staff too. A shelf looks like this, and its `count` and `pick` are 
 **Proved,** for every count, capacity and pack size:
 - A pick is a whole number of cases, never negative, and the most that fit. So it never takes a shelf past its capacity, and a gap of a pack or more gets at least one case.
 - A shelf is flagged exactly when it's over capacity, and then picks nothing.
-- Both of those hold of the numbers in the record that's built for a reply.
+- Both of those hold of the record that's built for a reply. It has the stored shelf's SKU, name, location and count, and its `room_left` is just what the pick leaves.
+- A scanner's count of a known product is accepted, and replaces the one before.
 - Reporting cases is accepted exactly when the shelf has been counted and they fit, and takes just that many off the pick.
-- No route saves a restock that overfills a shelf.
-- A shelf that a case fits on is filed in the pick list's index, and one that's over capacity in the flags'.
+- Saving a product leaves its count as it was. None of those three changes touches another shelf.
+- The pick list holds exactly the shelves that a case fits on, and the flags exactly those that are over capacity. Each item on a page describes a stored shelf.
 
-The proofs trust the library's store.
+**Proved of every route,** including any that's added later:
+- A shelf keeps its count until its product is removed.
+- Only a scanner saves a new count, in its own name and at the present time, with no earlier restock carried over.
+- Any other change to a count leaves what was counted alone, only adds whole cases, and doesn't overfill the shelf.
+- Each change to a shelf raises the revision that screens watch.
+- Only `/login`, `/forgot`, `/reset` and `/healthz` can be used without signing in.
 
-**Checked on every change,** and tested: only a manager changes a product.
+It's also proved that the routes in src/staff.stet and src/scanners.stet, and those that write in src/products.stet, ask for a manager. The limits in package.stet keep inviting, removing and making keys in the first two.
 
-**Only tested:** that the routes pass on the numbers that they're sent, that the lists hold just the right shelves in order, live updates, who may use each route, invitations and resets, and that acknowledged counts and restocks survive crashes, races and retries. One test runs the built server with 50,000 products.
+**Where the proofs stop.** They trust the library's store, and its word for who is calling and in what role. They're about calls that return, and a change that's accepted can still fail to be saved, as on a full disk. The rules on every route don't look back at counts that were saved before them.
+
+**Checked on every change,** and tested: only a manager changes a product, and only staff put cases out.
+
+**Only tested:**
+- That the routes pass on the numbers that they're sent, read the right list, and turn its records into JSON.
+- The order of the lists, and that their pages hold just the list's shelves.
+- That events reach the screen, and stop when its session ends.
+- That a scanner's key opens no other route, and that someone who has left or a revoked scanner stays out, even in the middle of a request or after a restart.
+- Invitations, resets and sessions, and when each ends.
+- That no reply tells an outsider whether an address has an account. How long a reply takes isn't compared.
+- That acknowledged counts and restocks survive crashes, races and retries.
+- The built server with 50,000 products.
