@@ -150,14 +150,24 @@ test "the settings don't promote a member of staff, or undo a manager's reset" w
   })
 }
 
-test "a scanner's key and an invitation outlast the manager who made them" with scenarios {
+test "a removed manager can't come back by an invitation to their own address" with scenarios {
+  with_server(() => {
+    code = invitation_for(signed_in("boss"), "private")
+    _ = replace_boss()
+    expect use_code(code, "private password").status() == 403
+
+    since = checkpoint()
+    expect anonymous().post("/forgot", address_of("private")).status() == 202
+    expect consistently(20s, () => since.outgoing_calls("MAIL").is_empty())
+  })
+}
+
+test "a scanner's key outlasts the manager who made it" with scenarios {
   with_server(() => {
     store = open_store()
-    code = invitation_for(store.boss, "ann")
     heir = replace_boss()
     wait(day * 2)  // for the library to clear up after the removal
     expect send_count(store.scanner, "beans", 5).status() == 200
-    expect use_code(code, "ann password").status() == 204
 
     id = heir.get("/scanners").text_at("scanners.0.id")
     expect heir.delete("/scanners/{id}").status() == 204
