@@ -7,6 +7,13 @@ import ./scenes {
   invitation_for, signed_in, save_product, try_login, with_server,
 }
 
+// Asks for a code for this person, and sees that none is sent.
+fn expect_no_mail_for(name: Str) {
+  since = checkpoint()
+  expect anonymous().post("/forgot", address_of(name)).status() == 202
+  expect consistently(20s, () => since.outgoing_calls("MAIL").is_empty())
+}
+
 test "a new hire chooses a password by mail, and isn't a manager" with scenarios {
   with_server(() => {
     code = invitation_for(signed_in("boss"), "ann")
@@ -28,10 +35,7 @@ test "an invitation ends after a week, and then only a manager can send another"
     expect use_code(anns, "ann password").status() == 204
     wait(2m)
     expect use_code(bos, "bo password").status() == 403
-
-    since = checkpoint()
-    expect anonymous().post("/forgot", address_of("bo")).status() == 202
-    expect consistently(20s, () => since.outgoing_calls("MAIL").is_empty())
+    expect_no_mail_for("bo")
     expect hire(boss, "bo").get("/picks").status() == 200
   })
 }
@@ -155,10 +159,82 @@ test "a removed manager can't come back by an invitation to their own address" w
     code = invitation_for(signed_in("boss"), "private")
     _ = replace_boss()
     expect use_code(code, "private password").status() == 403
+    expect_no_mail_for("private")
+  })
+}
 
-    since = checkpoint()
-    expect anonymous().post("/forgot", address_of("private")).status() == 202
-    expect consistently(20s, () => since.outgoing_calls("MAIL").is_empty())
+type Manager = boss | deputy | owner
+type Hire = ann | bo
+type Step = invite(Manager, Hire) | forget(Hire) | accept(Hire) | dismiss(Manager) | lose_power
+data Invitation { sender: Manager, code: Text }
+
+test "a code lets someone in just while the manager who last invited them works here" (
+  steps: [Step; 6],
+) with scenarios {
+  with_server(() => {
+    for manager in [Manager.deputy, :owner] { restart_with_manager(manager.name) }
+    var managers = Set.of(Manager.all), joined = Set<Hire>(), sent = Map<Hire, Invitation>()
+    opening = [Step.invite(:boss, :ann), :invite(:deputy, :bo)]
+    closing = [Step.dismiss(:boss), :forget(:ann), :accept(:ann), :accept(:bo)]
+    for step in opening[..] + steps[..] + closing[..] {
+      match step {
+        :invite(sender, person) => {
+          if not managers.has(sender) or joined.has(person) { continue }
+          code = invitation_for(signed_in(sender.name), person.name)
+          sent[person] = Invitation { sender, code }
+        }
+        :forget(person) => {
+          edit invitation = sent.get(person) else continue
+          wait(10m)  // Nobody is mailed twice in less.
+          if managers.has(invitation.sender) {
+            invitation.code = forget_password(person.name)
+          } else {
+            expect_no_mail_for(person.name)
+          }
+        }
+        :accept(person) => {
+          invitation = sent.get(person) else continue
+          status = use_code(invitation.code, "{person.name} password").status()
+          expect status == if managers.has(invitation.sender) { 204 } else { 403 }
+          if status == 204 {
+            joined.add(person)
+            _ = sent.swap_remove(person)
+          }
+        }
+        :dismiss(leaver) => {
+          if leaver is :owner or not managers.has(leaver) { continue }
+          expect signed_in("owner").delete("/staff/{id_of(leaver.name)}").status() == 204
+          _ = managers.swap_remove(leaver)
+        }
+        :lose_power => {
+          power_loss()
+          start([])
+        }
+      }
+    }
+
+    // Those who had accepted keep their jobs, whoever invited them.
+    for person in Hire.all {
+      status = try_login(person.name, "{person.name} password").status()
+      expect status == if joined.has(person) { 200 } else { 401 }
+    }
+  })
+}
+
+test "an invitation that's sent as its sender is removed doesn't outlast them" with scenarios {
+  with_server(() => {
+    restart_with_manager("heir")
+    (boss, heir, id) = (signed_in("boss"), signed_in("heir"), id_of("boss"))
+    (_, removed) = simulate(
+      only: [],
+      () => tasks.all(
+        () => boss.post("/staff", address_of("private")),
+        () => heir.delete("/staff/{id}"),
+      ),
+    )
+
+    expect removed.status() == 204
+    expect heir.get("/staff").int_at("staff.size") == 1
   })
 }
 
