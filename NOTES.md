@@ -27,4 +27,4 @@
 - An open `GET /updates` is sent nothing more once its session has ended, by a logout, a reset, a removal or age.
 - A manager can remove anyone else, including another manager, but not themselves. The settings add an address as a manager only once, so a restart doesn't bring a removed one back or undo a reset. Nor do they promote someone who's already on the staff.
 - A scanner's key works until it's revoked, even after the manager who made it has left. The store may have 1,000.
-- An invitation also outlasts the manager who sent it. When a manager leaves, look through `GET /staff` and `GET /scanners` for any way in that they could still use.
+- Removing a manager also removes those whom they were the last to invite and who haven't accepted yet. To keep such an invitation, send it again first. One with no recorded sender, from an earlier version, ends when any manager is removed.

@@ -37,7 +37,7 @@ Count the shelf, read the pick list, and report the cases that were put out.
 | `POST /products/:sku/restocks` `{cases}` | staff | Takes cases that were put out off the pick. More than the pick gets 409 `no_room` |
 | `GET /products`, `GET /products/:sku` | staff | Every shelf by SKU, or one |
 | `PUT /products/:sku` `{name, location, capacity, pack_size}`, `DELETE /products/:sku` | manager | Adds, changes or removes a product. `location` is optional |
-| `POST /staff` `{email}`, `GET /staff`, `DELETE /staff/:id` | manager | Mails a new hire a code, lists people, or removes one |
+| `POST /staff` `{email}`, `GET /staff`, `DELETE /staff/:id` | manager | Mails a new hire a code, lists people, or removes one. A manager's open invitations go with them |
 | `POST /scanners` `{label, password}`, `GET /scanners`, `DELETE /scanners/:id` | manager | Makes a scanner's key, which is shown once, lists keys, or revokes one |
 | `POST /login` `{email, password}` | anyone | Returns a `token`, which works until `POST /logout` or for 30 days |
 | `POST /forgot` `{email}` | anyone | Mails a reset code |

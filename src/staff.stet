@@ -5,8 +5,9 @@ import settings
 import server/http { Created, Reply, Request, Response, Staff }
 import server/members
 import server/password_reset
+import server/saved_state { Tx }
 import server/verbs { Verbs }
-import ./state { database, manager_role }
+import ./state { database, manager_role, State }
 import ./views
 
 pub fn add_routes(edit router: http.Router<Text>) {
@@ -36,21 +37,42 @@ data NewHire is json.Json { email: Text }
 
 // They choose their own password with a mailed code, so the manager never knows it.
 fn invite(manager: Staff<Text>, request: Request, hire: NewHire) -> Response {
-  database.write(request, manager, (_, tx) => {
+  database.write(request, manager, (state, tx) => {
     member = password_reset.invite(edit tx, hire.email, members.as_staff(manager), database)
+    state.invited_by.put(member.id, tx.user_id)
     Created(views.of_member(member)).respond()
   })
 }
 
-// Managers leave too, and `members.as_staff` wouldn't let one remove another. Nobody may remove
-// themselves, so the store always keeps a manager.
+// Nobody may remove themselves, so the store always keeps a manager.
 fn remove(manager: Staff<Text>, request: Request, id: Str) -> Response {
-  database.write(request, manager, (_, tx) => {
+  database.write(request, manager, (state, tx) => {
     if id == tx.user_id {
       fail error.conflict("Another manager has to remove you.", code: "self")
     }
 
-    members.remove_account(edit tx, id, members.allowed_by_app(), database)
+    // A manager's open invitations go with them, since one could be to an address of their own.
+    leaver = error.found(tx.members.get(id))
+    if leaver.role >= manager_role {
+      for invitee in open_invitations_from(id, state, tx) { dismiss(edit state, edit tx, invitee) }
+    }
+
+    dismiss(edit state, edit tx, id)
     http.empty(204)
   })
+}
+
+// The ids of this manager's invitees who haven't accepted. An invitation from before senders were
+// recorded may be theirs too.
+fn open_invitations_from(manager_id: Str, state: State, tx: Tx) -> List<Text> {
+  tx.members.list().items.filter_map(member => {
+    sender = state.invited_by.get(member.id)
+    if member.invited and (sender is none or sender == manager_id) { member.id } else { none }
+  })
+}
+
+// Managers leave too, and `members.as_staff` wouldn't let one remove another.
+fn dismiss(edit state: State, edit tx: Tx, id: Str) {
+  members.remove_account(edit tx, id, members.allowed_by_app(), database)
+  state.invited_by.remove(id)
 }

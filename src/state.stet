@@ -47,6 +47,9 @@ pub ShelfIndexes is store.Indexes<Text, Shelf> {
 pub type State {
   pub shelves: store.Table<Text, Shelf, store.InMemory, ShelfIndexes> = store.Table(),  // by SKU
   pub readonly revision: Int = 0,  // It goes up with each change to a shelf.
+
+  // Under a member's id, the id of the manager who last invited them.
+  pub invited_by: store.Table<Text, Text> = store.Table(),
 }
 
 pub State is store.Tables
@@ -79,7 +82,8 @@ pub State is saved_state.Stored {
   }
 
   fn rules(before: State, after: State, edit tx: Tx) {
-    State { shelves, revision } = after  // A new table won't compile until it's listed here.
+    // A new table won't compile until it's listed here.
+    State { shelves, revision, invited_by: _ } = after
 
     same_products =
       shelves.all_changes(before.shelves, (_, was, now) => was?.product == now?.product)
