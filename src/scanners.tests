@@ -1,4 +1,4 @@
-import server/scenarios { count_writes_containing }
+import server/scenarios { checkpoint, count_writes_containing }
 import ./scenes { add_scanner, hire, scanner_with, signed_in, with_server }
 
 test "a manager adds, lists and revokes a scanner, whose key is only shown once" with scenarios {
@@ -26,5 +26,15 @@ test "only a manager who knows their password makes a key" with scenarios {
     expect ann.post("/scanners", body).status() == 403
     expect scanner.post("/scanners", body).status() == 401
     expect boss.get("/scanners").int_at("scanners.size") == 1
+  })
+}
+
+test "a key that's given in place of its id isn't written to the log" with scenarios {
+  with_server(() => {
+    boss = signed_in("boss")
+    key = add_scanner(boss, "aisles").text_at("key")
+    since = checkpoint()
+    expect boss.delete("/scanners/{key}").status() == 404
+    expect since.places_reached(key).is_empty()
   })
 }
