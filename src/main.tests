@@ -2,10 +2,12 @@
 import tasks
 import server/access_test { Customer }
 import server/request_search
-import server/scenarios { Reply, TestClient, kill, power_loss, start, start_command, wait }
+import server/scenarios {
+  Reply, TestClient, anonymous, checkpoint, kill, power_loss, start, start_command, wait,
+}
 import ./scenes {
-  Store, add_scanner, hire, id_of, listed, open_store, put_out, save_product, scanner_with,
-  send_count, signed_in, with_server,
+  Store, add_scanner, hire, id_of, invitation_for, listed, open_store, put_out, save_product,
+  scanner_with, send_count, signed_in, try_login, with_server,
 }
 
 fn keyed(client: TestClient, key: Str) -> TestClient { client.with_header("idempotency-key", key) }
@@ -269,6 +271,71 @@ test "each route refuses those who may not use it" with scenarios {
 
 test "no sequence of requests breaks a rule" (seed: request_search.Seed) with scenarios {
   request_search.run(with_server, seed, set_up_team)
+}
+
+// The places where a client can put text of its own, each marked with a $.
+const requests: List<(Text, Text, Text)> = [
+  ("POST", "/login", `{"email":"$","password":"$"}`),
+  ("POST", "/forgot", `{"email":"$"}`),
+  ("POST", "/reset", `{"code":"x$","password":"$"}`),
+  ("POST", "/staff", `{"email":"$"}`),
+  ("DELETE", "/staff/$", ""),
+  ("POST", "/scanners", `{"label":"spare","password":"$"}`),
+  ("DELETE", "/scanners/$", ""),
+  ("GET", "/products/$", ""),
+  ("PUT", "/products/$", `{"$":"$"}`),
+  ("DELETE", "/products/$", ""),
+  ("POST", "/products/$/counts", `{"units":5}`),
+  ("POST", "/products/$/restocks", `{"cases":1}`),
+  ("GET", "/picks?from=$&limit=$", ""),
+  ("POST", "/$", ""),
+]
+
+type Credential = key | token | code | password
+
+test "a credential that's sent in the wrong place isn't logged" with scenarios {
+  credential = each(Credential.all)
+  with_server(() => {
+    store = open_store()
+    secret: Text = match credential {
+      :key => add_scanner(store.boss, "spare").text_at("key")
+      :token => try_login("boss", "boss password").text_at("token")
+      :code => invitation_for(store.boss, "bo")
+      :password => "open-sesame"
+    }
+
+    clients = [store.boss, hire(store.boss, "ann"), store.scanner, anonymous()]
+    since = checkpoint()
+    for client in clients {
+      for (method, path, body) in requests {
+        _ = client.call(method, path.replace("$", secret), body.replace("$", secret))
+      }
+    }
+
+    wait(5s)  // Refusals are logged a little later.
+    expect since.places_reached(secret).is_empty()
+  })
+}
+
+test "the log says what each write was for" with scenarios {
+  with_server(() => {
+    store = open_store()
+    ann = hire(store.boss, "ann")
+    (ann_id, scanner_id) = (id_of("ann"), store.boss.get("/scanners").text_at("scanners.0.id"))
+    expect_logged("peas", () => save_product(store.boss, "peas", 30, 12))
+    expect_logged("peas", () => send_count(store.scanner, "peas", 5))
+    expect_logged("peas", () => put_out(ann, "peas", 1))
+    expect_logged("peas", () => store.boss.delete("/products/peas"))
+    expect_logged(ann_id, () => store.boss.delete("/staff/{ann_id}"))
+    expect_logged(scanner_id, () => store.boss.delete("/scanners/{scanner_id}"))
+  })
+}
+
+fn expect_logged(subject: Str, write: fn() -> Reply) {
+  since = checkpoint()
+  expect write().status() < 300
+  wait(1s)
+  expect since.was_logged(subject)
 }
 
 test "a new server won't start without a manager" with scenarios {
