@@ -41,7 +41,8 @@ data Restock is json.Json { cases: SomeCases }
 
 // It may be for only part of the pick, as when the backroom has run short.
 fn restock(caller: SignedIn<Text>, request: Request, sku: Sku, done: Restock) -> Response {
-  database.write(request, caller, (state, _) => {
+  database.write(request, caller, (state, tx) => {
+    tx.log_after_commit("{sku} was restocked by {tx.user_id}")
     http.json_of(200, save_restock(edit state, sku, done.cases))
   })
 }

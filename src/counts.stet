@@ -20,6 +20,7 @@ data NewCount is json.Json { units: Units }
 
 fn record(scanner: SignedIn<Text>, request: Request, sku: Sku, new: NewCount) -> Response {
   database.write(request, scanner, (state, tx) => {
+    tx.log_after_commit("{sku} was counted by {tx.user_id}")
     http.json_of(200, save_count(edit state, tx, sku, new.units))
   })
 }

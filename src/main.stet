@@ -48,12 +48,9 @@ pub fn main() {
   host = settings.host("HOST") else "127.0.0.1"
   port = settings.port("PORT") else 8080
 
-  // The library's `Staff` callers are this store's managers.
-  http_config = http.Config {
-    max_body: 65_536,
-    staff_role: manager_role,
-    logged_params: ["sku", "id"],
-  }
+  // The library's `Staff` callers are this store's managers. There are no `logged_params`, since
+  // those are logged unchecked, and could be a secret. Each write logs its subject once it's saved.
+  http_config = http.Config { max_body: 65_536, staff_role: manager_role }
 
   // Check the settings first, since opening the data may upgrade it, and that can't be undone.
   http_config.validate(host)

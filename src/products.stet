@@ -41,7 +41,8 @@ fn save(manager: Staff<Text>, request: Request, sku: Sku, form: ProductForm) -> 
     pack_size: form.pack_size,
   }
 
-  database.write(request, manager, (state, _) => {
+  database.write(request, manager, (state, tx) => {
+    tx.log_after_commit("{sku} was saved by {tx.user_id}")
     status: u16 = if state.shelves.has(sku) { 200 } else { 201 }
     http.json_of(status, put_product(edit state, sku, product))
   })
@@ -61,9 +62,10 @@ fn put_product(edit state: State, sku: Sku, product: Product) -> ShelfView {
 }
 
 fn remove(manager: Staff<Text>, request: Request, sku: Sku) -> Response {
-  database.write(request, manager, (state, _) => {
+  database.write(request, manager, (state, tx) => {
     if not state.shelves.has(sku) { fail error.not_found() }
     state.shelves.remove(sku)
+    tx.log_after_commit("{sku} was removed by {tx.user_id}")
     http.empty(204)
   })
 }

@@ -47,6 +47,7 @@ fn add(manager: Staff<Text>, request: Request, new: NewScanner) -> Response {
 fn revoke(manager: Staff<Text>, request: Request, id: Str) -> Response {
   database.write(request, manager, (_, tx) => {
     api_keys.revoke(edit tx, :team(store_team), id)
+    tx.log_after_commit("scanner {id} was revoked by {tx.user_id}")
     http.empty(204)
   })
 }
