@@ -1,3 +1,4 @@
+import json
 import tasks
 import server/scenarios {
   TestClient, anonymous, checkpoint, consistently, day, kill, power_loss, set_peer, start, wait,
@@ -63,6 +64,16 @@ test "an address that's in use, or isn't one, is refused" with scenarios {
     _ = hire(boss, "ann")
     expect boss.post("/staff", address_of("Ann")).status() == 409
     expect boss.post("/staff", `{"email":"ann"}`).status() == 400
+  })
+}
+
+test "an address that can't be mailed is refused, and nobody is added" with scenarios {
+  address = each("ann@-example.com", "ann@example-.com")
+  with_server(() => {
+    boss = signed_in("boss")
+    refused = boss.post("/staff", json.object().put("email", address).finish())
+    expect refused.status() == 400 and refused.text_at("error") == "bad_name"
+    expect boss.get("/staff").int_at("staff.size") == 1
   })
 }
 
