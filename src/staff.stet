@@ -2,6 +2,7 @@
 import error
 import json
 import settings
+import smtp
 import server/http { Created, Reply, Request, Response, Staff }
 import server/members
 import server/password_reset
@@ -37,6 +38,11 @@ data NewHire is json.Json { email: Text }
 
 // They choose their own password with a mailed code, so the manager never knows it.
 fn invite(manager: Staff<Text>, request: Request, hire: NewHire) -> Response {
+  // `invite` accepts some addresses that the mailer doesn't.
+  if smtp.Address.parse_international(hire.email) is none {
+    fail error.bad_request("Mail can't be sent to that address.", code: "bad_name")
+  }
+
   database.write(request, manager, (state, tx) => {
     member = password_reset.invite(edit tx, hire.email, members.as_staff(manager), database)
     state.invited_by.put(member.id, tx.user_id)
