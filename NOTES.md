@@ -16,7 +16,7 @@
 
 ## Other rules
 - Only a scanner sends counts, and that's all that its key can do. Only a shelf's latest count is kept.
-- A count of any size is accepted, so a barcode that's scanned into the quantity is flagged.
+- A count up to 2^63 - 1 is accepted, so a product's barcode that's scanned into the quantity is flagged. A larger one gets 400.
 - A flag stays until the shelf is counted again, or its capacity is raised to fit.
 - Changing a product's capacity or pack size works its pick out again from what's on the shelf. If that no longer fits, the shelf is flagged.
 - A capacity may be 0, or smaller than a pack. Such a shelf is never picked for.
@@ -26,5 +26,6 @@
 - A reset code lasts an hour, and using it signs that person out everywhere. Nobody is mailed a second reset code within ten minutes of an unused one, and the second ends the first.
 - An open `GET /updates` is sent nothing more once its session has ended, by a logout, a reset, a removal or age.
 - A manager can remove anyone else, including another manager, but not themselves. The settings add an address as a manager only once, so a restart doesn't bring a removed one back or undo a reset. Nor do they promote someone who's already on the staff.
+- To promote someone, remove them first, and then start with their address in the settings. If it's named while they're still on the staff, that address can never be a manager's.
 - A scanner's key works until it's revoked, even after the manager who made it has left. The store may have 1,000.
 - Removing a manager also removes those whom they were the last to invite and who haven't accepted yet. To keep such an invitation, send it again first. One with no recorded sender, from an earlier version, ends when any manager is removed.

@@ -39,7 +39,7 @@ Count the shelf, read the pick list, and report the cases that were put out.
 | `PUT /products/:sku` `{name, location, capacity, pack_size}`, `DELETE /products/:sku` | manager | Adds, changes or removes a product. `location` is optional |
 | `POST /staff` `{email}`, `GET /staff`, `DELETE /staff/:id` | manager | Mails a new hire a code, lists people, or removes one. A manager's open invitations go with them |
 | `POST /scanners` `{label, password}`, `GET /scanners`, `DELETE /scanners/:id` | manager | Makes a scanner's key, which is shown once, lists keys, or revokes one |
-| `POST /login` `{email, password}` | anyone | Returns a `token`, which works until `POST /logout` or for 30 days |
+| `POST /login` `{email, password}` | anyone | Returns a `token`, which works until `POST /logout` or for 30 days. Each person can have 20, and a further login ends the least recently used |
 | `POST /forgot` `{email}` | anyone | Mails a reset code |
 | `POST /reset` `{code, password}` | anyone | Sets a password, with the code from an invitation or a reset |
 | `GET /healthz` | anyone | Says whether the server is up |

@@ -69,6 +69,17 @@ test "a session ends after 30 days, however recently it was used" with scenarios
   })
 }
 
+test "a 21st login ends the session that was used longest ago" with scenarios {
+  with_server(() => {
+    oldest = signed_in("boss")
+    wait(1h)
+    next = signed_in("boss")
+    wait(1h)
+    for _ in 0..19 { _ = signed_in("boss") }
+    expect oldest.get("/picks").status() == 401 and next.get("/picks").status() == 200
+  })
+}
+
 test "a stranger's address gets the same reply, and no mail" with scenarios {
   with_server(() => {
     _ = forget_password("boss")

@@ -165,6 +165,25 @@ test "the settings don't promote a member of staff, or undo a manager's reset" w
   })
 }
 
+test "someone is promoted by removing them first, and only then naming them" with scenarios {
+  is_named_too_soon = each(false, true)
+  with_server(() => {
+    boss = signed_in("boss")
+    _ = hire(boss, "ann")
+    if is_named_too_soon { restart_with_manager("ann") }
+    expect boss.get("/staff").json_at("staff.1.is_manager") == "false"
+    expect boss.delete("/staff/{id_of("ann")}").status() == 204
+
+    restart_with_manager("ann")
+    login = try_login("ann", "ann password")
+    if is_named_too_soon {
+      expect login.status() == 401
+    } else {
+      expect login.json_at("is_manager") == "true"
+    }
+  })
+}
+
 test "a removed manager can't come back by an invitation to their own address" with scenarios {
   with_server(() => {
     code = invitation_for(signed_in("boss"), "private")
