@@ -1,8 +1,13 @@
 # Notes
 
 ## Open questions
-- **How does a pick leave the list?** The spec doesn't say. Here staff report how many cases they've put on the shelf, and the pick shrinks by that many. A pick can't be reserved, so two people can set off with the same one. The second to report it is refused.
-- **Do scanners hold counts back while they're offline?** Here the count that arrives last is taken as the truth. One that was made before a restock and first arrives after it would ask for those cases again. If that happens, counts need to carry the time that they were made.
+- **Do scanners hold counts back while they're offline?** Here the count that arrives last is taken as the truth, which can break rules 1 and 5 on the real shelf. Count 5 of 30, put out two cases of 12, and let an earlier count of 5 arrive: both cases are asked for again. The alternative is for counts to carry the time that they were made, which every scanner would have to send.
+- **How does a pick leave the list?** The spec doesn't say. Here staff report how many cases they've put on the shelf, and the pick shrinks by that many. The alternative is to reserve a pick before setting off, and report against that. Without it, each of these leaves a shelf's record wrong until it's next counted:
+  - Two people set off with the same pick. A report of more than is left is refused whole, so the rest is still asked for.
+  - The shelf is counted after the cases go out, but before they're reported. If they'd fit again they're added again, and a real gap gets no pick.
+  - The pack size is changed before the report, which is then taken at the new size.
+- **Should a manager's scanner keys end when they leave?** Here they don't, since every scanner that they set up would stop. But one who kept a copy of a key can still send counts, and one who accepted an invitation to a second address still has that account, despite rule 7. So when a manager leaves, or their account is stolen, replace the keys in `GET /scanners` whose `creator` they are, and look through `GET /staff`.
+- **Should managers be able to promote staff?** Here only the server's settings add a manager, and any manager can remove the others without giving a password.
 - **Can a product be on two shelves?** Here it has one, and the service runs one store.
 
 ## Rules that must always hold
@@ -22,6 +27,7 @@
 - A capacity may be 0, or smaller than a pack. Such a shelf is never picked for.
 - A SKU is 1 to 64 ASCII letters, digits, hyphens and underscores, and case matters. A name has up to 200 characters, and a location up to 100.
 - Locations are sorted as text, so write A02 to have it come before A10.
+- An address that can't be mailed can't be invited. A mail that fails later isn't reported to the manager, and the person stays listed as invited.
 - An invitation lasts a week. Inviting someone again before they accept sends a new one and ends the old, and so does `POST /forgot` until the week is up.
 - A reset code lasts an hour, and using it signs that person out everywhere. Nobody is mailed a second reset code within ten minutes of an unused one, and the second ends the first.
 - An open `GET /updates` is sent nothing more once its session has ended, by a logout, a reset, a removal or age.

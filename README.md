@@ -73,16 +73,17 @@ Managers are staff too. A shelf looks like this, and its `count` and `pick` are 
 
 It's also proved that the routes in src/staff.stet and src/scanners.stet, and those that write in src/products.stet, ask for a manager. The limits in package.stet keep inviting, removing and making keys in the first two.
 
-**Where the proofs stop.** They trust the library's store, and its word for who is calling and in what role. They're about calls that return, and a change that's accepted can still fail to be saved, as on a full disk. The rules on every route don't look back at counts that were saved before them.
+**Where the proofs stop.** They trust the library's store, and its word for who is calling and in what role. They're about calls that return, and a change that's accepted can still fail to be saved, as on a full disk. The rules on every route don't look back at counts that were saved before them. And they're about the shelf as it's recorded: a count or a report that arrives late can make that differ from the real one, as NOTES.md describes.
 
 **Checked on every change,** and tested: only a manager changes a product, and only staff put cases out.
 
 **Only tested:**
 - That the routes pass on the numbers that they're sent, read the right list, and turn its records into JSON.
-- The order of the lists, and that their pages hold just the list's shelves.
+- The order of the lists, and that their pages hold all of the list's shelves and no others.
 - That events reach the screen, and stop when its session ends.
-- That a scanner's key opens no other route, and that someone who has left or a revoked scanner stays out, even in the middle of a request or after a restart.
+- That a scanner's key opens no other route, and that someone who has left or a revoked scanner stays out, even in the middle of a request or after a restart. A manager's open invitations end when they leave, but the keys that they made don't.
 - Invitations, resets and sessions, and when each ends.
 - That no reply tells an outsider whether an address has an account. How long a reply takes isn't compared.
+- That a key, a token, a code or a password isn't logged, even from a request that's refused for having it in the wrong place. With `SMTP=log`, codes are.
 - That acknowledged counts and restocks survive crashes, races and retries.
 - The built server with 50,000 products.
