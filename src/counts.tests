@@ -1,5 +1,8 @@
-import server/scenarios
-import ./scenes { add_scanner, open_store, save_product, scanner_with, send_count, with_server }
+import server/scenarios { Reply, power_loss, start }
+import ./scenes {
+  add_scanner, listed, now, open_store, put_out, save_product, scanner_with, send_count,
+  send_dated_count, with_server,
+}
 
 test "a count is answered with its pick, and replaces the one before" with scenarios {
   with_server(() => {
@@ -50,5 +53,36 @@ test "only a scanner counts, and only until it's revoked" with scenarios {
     expect store.boss.delete("/scanners/{added.text_at("id")}").status() == 204
     expect send_count(spare, "beans", 5).status() == 401
     expect send_count(store.scanner, "beans", 5).status() == 200
+  })
+}
+
+fn is_refused_as_stale(reply: Reply) -> Bool {
+  reply.status() == 409
+    and reply.text_at("error") == "stale_count"
+    and reply.text_at("message").contains("count the shelf again")
+}
+
+test "a count from before a restock doesn't ask for those cases again" with scenarios {
+  with_server(() => {
+    store = open_store()
+    late_at = now() - 30m
+    expect send_dated_count(store.scanner, "beans", 5, now() - 1h).status() == 200
+    expect put_out(store.boss, "beans", 2).status() == 200
+    screen = store.boss.stream("/updates")
+    expect screen.next(2s).header("event") == "changed"
+
+    expect is_refused_as_stale(send_dated_count(store.scanner, "beans", 6, late_at))
+    expect screen.read_for(2s).is_empty()
+    shelf = store.boss.get("/products/beans")
+    expect shelf.int_at("count.units") == 5 and shelf.int_at("count.on_shelf") == 29
+    expect listed(store.boss, "/picks") == ""
+
+    power_loss()
+    start([])
+    expect is_refused_as_stale(send_dated_count(store.scanner, "beans", 6, late_at))
+
+    recounted = send_count(store.scanner, "beans", 17)
+    expect recounted.int_at("count.on_shelf") == 17
+    expect recounted.json_at("pick") == `{"cases":1,"room_left":1,"is_flagged":false}`
   })
 }

@@ -89,6 +89,14 @@ pub fn send_count(scanner: TestClient, sku: Str, units: Int) -> Reply {
   scanner.post("/products/{sku}/counts", json.object().put("units", units).finish())
 }
 
+pub fn send_dated_count(scanner: TestClient, sku: Str, units: Int, at: Moment) -> Reply {
+  body = json.object().put("units", units).put("at", "{at}")
+  scanner.post("/products/{sku}/counts", body.finish())
+}
+
+// The time on the server's clock.
+pub fn now() -> Moment { Moment.from_ms(checkpoint().at) }
+
 pub fn put_out(client: TestClient, sku: Str, cases: Int) -> Reply {
   client.post("/products/{sku}/restocks", json.object().put("cases", cases).finish())
 }
