@@ -1,6 +1,6 @@
-import server/scenarios { Reply, power_loss, start }
+import server/scenarios { Reply, move_clock, power_loss, start }
 import ./scenes {
-  add_scanner, listed, now, open_store, put_out, save_product, scanner_with, send_count,
+  Store, add_scanner, listed, now, open_store, put_out, save_product, scanner_with, send_count,
   send_dated_count, with_server,
 }
 
@@ -84,5 +84,54 @@ test "a count from before a restock doesn't ask for those cases again" with scen
     recounted = send_count(store.scanner, "beans", 17)
     expect recounted.int_at("count.on_shelf") == 17
     expect recounted.json_at("pick") == `{"cases":1,"room_left":1,"is_flagged":false}`
+  })
+}
+
+type Sold = Int where 0 <= it <= 12
+type Delay = Int where 1 <= it <= 3
+type Upset = nothing | power_cut | product_saved
+
+// Customers buy some beans, and a scanner that's out of range counts what's left, and sends that
+// `delay` rounds later. Another may count the shelf too, and then the backroom puts out the pick.
+data Round { sold: Sold, delay: Delay, is_recounted: Bool, upset: Upset }
+data HeldCount { units: Int, at: Moment, due: Int }
+
+fn cases_wanted(store: Store) -> Int { store.boss.get("/products/beans").int_at("pick.cases") }
+
+// This follows the tins on the real shelf, and doesn't know which counts should be refused.
+test "however late counts arrive, a pick fits the real shelf" (rounds: [Round; 6]) with scenarios {
+  with_server(() => {
+    store = open_store()
+    var tins = 18, held = List<HeldCount>()
+    _ = send_count(store.scanner, "beans", tins)
+    for index, round in rounds {
+      move_clock(1m)
+      for count in held.filter(count => count.due == index) {
+        reply = send_dated_count(store.scanner, "beans", count.units, count.at)
+        expect reply.status() == 200 or is_refused_as_stale(reply)
+        expect tins + cases_wanted(store) * 12 <= 30
+      }
+
+      tins -= min(tins, round.sold)
+      held.push(HeldCount { units: tins, at: now(), due: index + round.delay })
+      if round.is_recounted {
+        expect send_dated_count(store.scanner, "beans", tins, now()).status() == 200
+        expect cases_wanted(store) == (30 - tins) / 12
+      }
+
+      move_clock(1m)
+      cases = cases_wanted(store)
+      if cases > 0 { expect put_out(store.boss, "beans", cases).status() == 200 }
+      tins += cases * 12
+
+      match round.upset {
+        :nothing => {}
+        :power_cut => {
+          power_loss()
+          start([])
+        }
+        :product_saved => expect save_product(store.boss, "beans", 30, 12).status() == 200
+      }
+    }
   })
 }

@@ -3,11 +3,12 @@ import tasks
 import server/access_test { Customer }
 import server/request_search
 import server/scenarios {
-  Reply, TestClient, anonymous, checkpoint, kill, power_loss, start, start_command, wait,
+  Reply, TestClient, anonymous, checkpoint, kill, move_clock, power_loss, start, start_command,
+  wait,
 }
 import ./scenes {
-  Store, add_scanner, hire, id_of, invitation_for, listed, open_store, put_out, save_product,
-  scanner_with, send_count, signed_in, try_login, with_server,
+  Store, add_scanner, hire, id_of, invitation_for, listed, now, open_store, put_out, save_product,
+  scanner_with, send_count, send_dated_count, signed_in, try_login, with_server,
 }
 
 fn keyed(client: TestClient, key: Str) -> TestClient { client.with_header("idempotency-key", key) }
@@ -101,23 +102,42 @@ test "a write that's on its way when its sender loses access isn't saved" with s
 type Few = Int where 0 <= it <= 40
 type Pack = Int where 1 <= it <= 12
 type Load = Int where 1 <= it <= 4
-type Step = count(Few) | restock(Load) | resize(Few, Pack) | lose_power
+type Age = Int where -1 <= it <= 4  // in minutes, and negative if the scanner's clock is fast
+type Step = count(Few) | dated_count(Few, Age) | restock(Load) | resize(Few, Pack) | lose_power
 
 test "the lists follow a plain model of a shelf" (steps: [Step; 8]) with scenarios {
   with_server(() => {
     store = open_store()
     var capacity = 30, pack_size = 12, level: Int? = none
+    var counted_at = Moment.epoch(), restocked_at = Moment.epoch()
     for step in steps {
+      // Each step is taken half way through a minute of its own, and scanners give whole minutes.
+      // So two counts can tie, and how long a request takes doesn't matter.
+      minute = now().round_down(1m) + 1m
+      move_clock(minute + 30s - now())
       match step {
         :count(units) => {
           expect send_count(store.scanner, "beans", units).status() == 200
           level = units
+          counted_at = now()
+        }
+        :dated_count(units, age) => {
+          at = minute - 1m * age
+          status = send_dated_count(store.scanner, "beans", units, at).status()
+          if at < counted_at or at < restocked_at {
+            expect status == 409
+          } else {
+            expect status == 200
+            level = units
+            counted_at = if age < 0 { now() } else { at }
+          }
         }
         :restock(cases) => {
           status = put_out(store.boss, "beans", cases).status()
           if level is some(units) and units + cases * pack_size <= capacity {
             expect status == 200
             level = units + cases * pack_size
+            restocked_at = now()
           } else {
             expect status == 409
           }
