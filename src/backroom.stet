@@ -43,11 +43,11 @@ data Restock is json.Json { cases: SomeCases }
 fn restock(caller: SignedIn<Text>, request: Request, sku: Sku, done: Restock) -> Response {
   database.write(request, caller, (state, tx) => {
     tx.log_after_commit("{sku} was restocked by {tx.user_id}")
-    http.json_of(200, save_restock(edit state, sku, done.cases))
+    http.json_of(200, save_restock(edit state, sku, done.cases, tx.now))
   })
 }
 
-fn save_restock(edit state: State, sku: Sku, cases: SomeCases) -> ShelfView {
+fn save_restock(edit state: State, sku: Sku, cases: SomeCases, now: Moment) -> ShelfView {
   spec before = (old state).shelves.row(sku)
 
   // A report is taken exactly when the shelf has been counted and the cases fit.
@@ -68,8 +68,15 @@ fn save_restock(edit state: State, sku: Sku, cases: SomeCases) -> ShelfView {
       and result == views.of_shelf(sku, shelf)
   }
 
+  // A count from before this report is now out of date, and no other has become so.
+  claim if succeeds {
+    before is some(was)
+      and state.shelves.row(sku) is some(shelf)
+      and every at: Moment { shelf.outdates(at) == (at < now or was.outdates(at)) }
+  }
+
   var shelf = error.found(state.shelves.get(sku))
-  if not shelf.restock(cases) {
+  if not shelf.restock(cases, now) {
     fail error.conflict("That's more cases than this shelf's pick.", code: "no_room")
   }
 

@@ -54,9 +54,11 @@ fn put_product(edit state: State, sku: Sku, product: Product) -> ShelfView {
     and state.shelves.row(sku) is some(shelf)
     and shelf.product == product
     and shelf.count == (old state).shelves.row(sku)?.count
+    and shelf.restocked_at == (old state).shelves.row(sku)?.restocked_at
     and result == views.of_shelf(sku, shelf)
 
-  shelf = Shelf { product, count: state.shelves.get(sku)?.count }
+  var shelf = state.shelves.get(sku) else Shelf { product }
+  shelf.product = product
   state.shelves.put(sku, shelf)
   views.of_shelf(sku, shelf)
 }

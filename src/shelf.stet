@@ -7,7 +7,8 @@ pub type Location = Text where it.char_count() <= 100
 // `capacity` is how many units its facing holds, and `pack_size` is how many come in a case.
 pub data Product { name: ProductName, location: Location, capacity: Units, pack_size: PackSize }
 
-// `on_shelf` is the units that were counted, plus those that have been put out since.
+// `on_shelf` is the units that were counted, plus those that have been put out since. `at` is when
+// they were counted, which may be long before the count arrived.
 pub data Count { units: Units, on_shelf: Units, at: Moment, scanner_id: Text }
   where units <= on_shelf
 
@@ -18,8 +19,9 @@ pub fn Count.new(units: Units, at: Moment, scanner_id: Str) -> Count {
 }
 
 // Only the latest count is kept. The pick isn't stored, so it can't be left behind when the count
-// or the product changes.
-pub data Shelf { product: Product, count: Count? = none }
+// or the product changes. `restocked_at` is the latest time at which a restock was reported. Those
+// that an earlier version saved have none.
+pub data Shelf { product: Product, count: Count? = none, restocked_at: Moment? = none }
 
 // A shelf that has never been counted has no pick.
 pub fn Shelf.pick(self) -> Pick? {
@@ -32,8 +34,13 @@ pub fn Shelf.pick(self) -> Pick? {
   picking.pick_for(count.on_shelf, @product.capacity, @product.pack_size)
 }
 
+// Whether a count that was made at this time would be out of date.
+pub fn Shelf.outdates(self, at: Moment) -> Bool {
+  (@count is some(count) and at < count.at) or (@restocked_at is some(reported) and at < reported)
+}
+
 // Records that cases have been put out. Returns false if the pick is for fewer.
-pub fn Shelf.restock(edit self, cases: Cases) -> Bool {
+pub fn Shelf.restock(edit self, cases: Cases, now: Moment) -> Bool {
   // A case or more is accepted exactly when the shelf has been counted and they fit.
   claim if cases >= 1 {
     result
@@ -52,6 +59,11 @@ pub fn Shelf.restock(edit self, cases: Cases) -> Bool {
       and after.on_shelf == before.on_shelf + cases * @product.pack_size
   }
 
+  // No count from before now can undo this, and what was out of date still is.
+  claim if result {
+    every at: Moment { @outdates(at) == (at < now or (old self).outdates(at)) }
+  }
+
   claim @product == old @product
   claim if not result { self == old self }
 
@@ -59,5 +71,6 @@ pub fn Shelf.restock(edit self, cases: Cases) -> Bool {
   if cases > (@pick()?.cases else 0) { return false }
   count.on_shelf += cases * @product.pack_size
   @count = count
+  @restocked_at = max(now, @restocked_at else now)  // The server's clock may have been set back.
   true
 }

@@ -150,7 +150,8 @@ inline fn all_restocks(
   })
 }
 
-// A new count is in the name of the scanner that's sending it, and carries nothing over.
+// A new count is in the name of the scanner that's sending it, isn't dated later than it arrives,
+// and carries nothing over.
 fn is_new_count(count: Count, tx: Tx) -> Bool {
-  scanner_of(tx) == count.scanner_id and count.at == tx.now and count.on_shelf == count.units
+  scanner_of(tx) == count.scanner_id and count.at <= tx.now and count.on_shelf == count.units
 }

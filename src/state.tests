@@ -55,8 +55,8 @@ test "only a scanner counts a shelf, however many it finds" {
     == if is_honest { "" } else { "only a scanner counts a shelf" }
 }
 
-test "a count can't be backdated, be another scanner's, or carry cases over" {
-  count = each(Count(7, Moment.epoch(), "aisles"), Count(7, now, "spare"), Count {
+test "a count can't be postdated, be another scanner's, or carry cases over" {
+  count = each(Count(7, now + 1ms, "aisles"), Count(7, now, "spare"), Count {
     ..Count(7, now, "aisles"),
     on_shelf: 13,
   })
