@@ -127,6 +127,31 @@ pub State is saved_state.Stored {
     kept_restocks_fit = tx.keeps_rule("a restock never overfills a shelf", restocks_fit)
     proved require kept_restocks_fit
 
+    // Without the time of a restock, a count from before it would ask for those cases again.
+    restocks_dated = shelves.all_changes(before.shelves, (_, was, now) => {
+      shelf = now else return true
+      if is_restock(was, shelf, tx) {
+        shelf.restocked_at == max(tx.now, was?.restocked_at else tx.now)
+      } else {
+        shelf.restocked_at == was?.restocked_at
+      }
+    })
+
+    kept_restocks_dated =
+      tx.keeps_rule("a shelf keeps the time of its last restock", restocks_dated)
+    proved require kept_restocks_dated
+
+    // A count that's dated on arrival is in order, even if the server's clock has been set back.
+    in_order = shelves.all_changes(before.shelves, (_, was, now) => {
+      shelf = now else return true
+      count = shelf.count else return true
+      if was?.count == count or not is_new_count(count, tx) or count.at == tx.now { return true }
+      count.at >= (was?.count?.at else count.at) and count.at >= (was?.restocked_at else count.at)
+    })
+
+    kept_in_order = tx.keeps_rule("a late count never undoes a newer count or restock", in_order)
+    proved require kept_in_order
+
     is_staff = tx.user_id != "" and scanner_of(tx) is none
     tx.guard_rule(
       "only staff put cases out",
@@ -135,8 +160,7 @@ pub State is saved_state.Stored {
   }
 }
 
-// Tests each restock in a change, given the shelf's count before and after, and its product. Any
-// edit to a count is held to be a restock unless it's a scanner's new count, so none escapes.
+// Tests each restock in a change, given the shelf's count before and after, and its product.
 inline fn all_restocks(
   before: State,
   after: State,
@@ -146,8 +170,13 @@ inline fn all_restocks(
   after.shelves.all_changes(before.shelves, (_, was, now) => {
     shelf = now else return true
     count = shelf.count else return true
-    was?.count == count or is_new_count(count, tx) or rule(was?.count, count, shelf.product)
+    not is_restock(was, shelf, tx) or rule(was?.count, count, shelf.product)
   })
+}
+
+// Any edit to a count is held to be a restock unless it's a scanner's new count, so none escapes.
+fn is_restock(was: Shelf?, shelf: Shelf, tx: Tx) -> Bool {
+  shelf.count is some(count) and was?.count != count and not is_new_count(count, tx)
 }
 
 // A new count is in the name of the scanner that's sending it, isn't dated later than it arrives,

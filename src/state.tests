@@ -4,8 +4,10 @@
 const beans = Product { name: "Beans", location: "A1", capacity: 30, pack_size: 6 }
 const now = Moment.epoch() + 1h
 
-// Five were counted an hour ago, and a case has been put out since.
+// Five were counted an hour ago, and a case was put out half an hour ago.
 const last_count = Count { units: 5, on_shelf: 11, at: Moment.epoch(), scanner_id: "aisles" }
+const last_restock = now - 30m
+const counted_beans = Shelf { product: beans, count: last_count, restocked_at: last_restock }
 
 table Author | user_id: Str | role: Int {
   manager    | "boss"       | manager_role
@@ -15,10 +17,16 @@ table Author | user_id: Str | role: Int {
 }
 
 // The rule that this edit breaks, or "", in a store whose beans are counted and whose peas aren't.
+// Its okra was restocked by an earlier version, which didn't save the time.
 fn broken_by(author: Author, make_edit: fn(edit State)) -> Text {
   var before = State {}
-  before.shelves.put("beans", Shelf { product: beans, count: last_count })
+  before.shelves.put("beans", counted_beans)
   before.shelves.put("peas", Shelf { product: Product { ..beans, name: "Peas" } })
+  before.shelves.put("okra", Shelf {
+    product: Product { ..beans, name: "Okra" },
+    count: last_count,
+  })
+
   var after = copy before, tx = saved_state.fake_tx(author.user_id, now, author.role)
   make_edit(edit after)
   saved_state.run_rules(before, after, edit tx)
@@ -31,12 +39,18 @@ fn broken_by_count(author: Author, count: Count?, sku: Str = "beans") -> Text {
   })
 }
 
-fn restocked_to(on_shelf: Size) -> Count { Count { ..last_count, on_shelf } }
+fn broken_by_shelf(author: Author, shelf: Shelf) -> Text {
+  broken_by(author, state => state.shelves.put("beans", shelf))
+}
+
+fn restocked_to(on_shelf: Size) -> Shelf {
+  Shelf { product: beans, count: Count { ..last_count, on_shelf }, restocked_at: now }
+}
 
 test "only a manager changes a product" {
   author = each(Author.all)
   broken = if author is :manager { "" } else { "only a manager changes a product" }
-  wider = Shelf { product: Product { ..beans, capacity: 31 }, count: last_count }
+  wider = Shelf { ..counted_beans, product: Product { ..beans, capacity: 31 } }
   expect broken_by_count(author, last_count) == ""
   expect broken_by(author, state => state.shelves.put("beans", wider)) == broken
   expect broken_by(author, state => state.shelves.put("corn", Shelf { product: beans })) == broken
@@ -68,8 +82,8 @@ test "a restock can't change what was counted" {
   count = each(
     Count { ..last_count, units: 17, on_shelf: 17 },
     Count { ..last_count, units: 35, on_shelf: 35 },
-    Count { ..restocked_to(17), at: now },
-    Count { ..restocked_to(17), scanner_id: "spare" },
+    Count { ..last_count, on_shelf: 17, at: now },
+    Count { ..last_count, on_shelf: 17, scanner_id: "spare" },
   )
 
   expect broken_by_count(:worker, count) == "only a scanner counts a shelf"
@@ -77,23 +91,46 @@ test "a restock can't change what was counted" {
 
 test "a restock only adds whole cases" {
   author = each(Author.manager, :worker)
-  expect broken_by_count(author, restocked_to(17)) == ""
-  expect broken_by_count(author, restocked_to(each(5, 10, 12))) == "a restock only adds whole cases"
+  expect broken_by_shelf(author, restocked_to(17)) == ""
+  expect broken_by_shelf(author, restocked_to(each(5, 10, 12))) == "a restock only adds whole cases"
 }
 
 test "a restock never overfills a shelf" {
-  expect broken_by_count(:worker, restocked_to(29)) == ""
-  expect broken_by_count(:worker, restocked_to(35)) == "a restock never overfills a shelf"
+  expect broken_by_shelf(:worker, restocked_to(29)) == ""
+  expect broken_by_shelf(:worker, restocked_to(35)) == "a restock never overfills a shelf"
 
   for (capacity, broken) in [(17, ""), (16, "a restock never overfills a shelf")] {
-    narrowed = Shelf { product: Product { ..beans, capacity }, count: restocked_to(17) }
+    narrowed = Shelf { ..restocked_to(17), product: Product { ..beans, capacity } }
     expect broken_by(:manager, state => state.shelves.put("beans", narrowed)) == broken
   }
 }
 
+test "a shelf keeps the time of its last restock" {
+  broken = "a shelf keeps the time of its last restock"
+  for restocked_at in [none, some(last_restock), some(now - 1ms), some(now + 1ms)] {
+    expect broken_by_shelf(:worker, Shelf { ..restocked_to(17), restocked_at }) == broken
+  }
+
+  for restocked_at in [none, some(last_restock - 1ms), some(now)] {
+    expect broken_by_shelf(:manager, Shelf { ..counted_beans, restocked_at }) == broken
+    recounted = Shelf { product: beans, count: Count(7, now, "aisles"), restocked_at }
+    expect broken_by_shelf(:scanner, recounted) == broken
+  }
+}
+
+test "a late count never undoes a newer count or restock" {
+  broken = "a late count never undoes a newer count or restock"
+  expect broken_by_count(:scanner, Count(7, last_restock, "aisles")) == ""
+  expect broken_by_count(:scanner, Count(7, last_restock - 1ms, "aisles")) == broken
+  expect broken_by_count(:scanner, Count(5, last_count.at, "aisles")) == broken
+
+  expect broken_by_count(:scanner, Count(7, last_count.at, "aisles"), "okra") == ""
+  expect broken_by_count(:scanner, Count(7, last_count.at - 1ms, "aisles"), "okra") == broken
+}
+
 test "only staff put cases out" {
   author = each(Author.scanner, :nobody)
-  expect broken_by_count(author, restocked_to(17)) == "only staff put cases out"
+  expect broken_by_shelf(author, restocked_to(17)) == "only staff put cases out"
 }
 
 test "a change to a shelf raises the revision" {
