@@ -1,4 +1,6 @@
-import server/scenarios { Reply, move_clock, power_loss, start }
+import json
+import time
+import server/scenarios { Reply, TestClient, day, move_clock, power_loss, start, wait }
 import ./scenes {
   Store, add_scanner, listed, now, open_store, put_out, save_product, scanner_with, send_count,
   send_dated_count, with_server,
@@ -84,6 +86,116 @@ test "a count from before a restock doesn't ask for those cases again" with scen
     recounted = send_count(store.scanner, "beans", 17)
     expect recounted.int_at("count.on_shelf") == 17
     expect recounted.json_at("pick") == `{"cases":1,"room_left":1,"is_flagged":false}`
+  })
+}
+
+fn send_count_at(scanner: TestClient, units: Int, at: Str) -> Reply {
+  scanner.post("/products/beans/counts", json.object().put("units", units).put("at", at).finish())
+}
+
+test "an older count doesn't replace a newer one, but one of the same time does" with scenarios {
+  with_server(() => {
+    store = open_store()
+    first = send_count_at(store.scanner, 20, "2026-01-05T10:00:00+01:00")
+    expect first.text_at("count.at") == "2026-01-05T09:00:00.000Z"
+    expect first.json_at("pick") == `{"cases":0,"room_left":10,"is_flagged":false}`
+
+    expect is_refused_as_stale(send_count_at(store.scanner, 40, "2026-01-05T08:59:59Z"))
+    expect listed(store.boss, "/flags") == ""
+    expect send_count_at(store.scanner, 2, "2026-01-05T09:00:00Z").json_at("pick")
+      == `{"cases":2,"room_left":4,"is_flagged":false}`
+  })
+}
+
+test "a fast clock doesn't block the counts that follow" with scenarios {
+  with_server(() => {
+    store = open_store()
+    sent_at = now()
+    fast = send_dated_count(store.scanner, "beans", 5, sent_at + day * 365)
+    expect time.parse(fast.text_at("count.at")) is some(at) and sent_at <= at <= now()
+
+    wait(1m)
+    expect send_dated_count(store.scanner, "beans", 18, now() - 10s).json_at("pick")
+      == `{"cases":1,"room_left":0,"is_flagged":false}`
+  })
+}
+
+test "a new capacity, a refused report or another shelf's restock outdates nothing" with scenarios {
+  with_server(() => {
+    store = open_store()
+    _ = send_dated_count(store.scanner, "beans", 5, now() - 1h)
+    expect save_product(store.boss, "beans", 40, 12).status() == 200
+    expect put_out(store.boss, "beans", 3).status() == 409
+    _ = save_product(store.boss, "peas", 30, 12)
+    _ = send_count(store.scanner, "peas", 0)
+    expect put_out(store.boss, "peas", 1).status() == 200
+    expect send_dated_count(store.scanner, "beans", 3, now() - 30m).json_at("pick")
+      == `{"cases":3,"room_left":1,"is_flagged":false}`
+  })
+}
+
+test "a retry of a dated count gets its first answer, even after a restock" with scenarios {
+  with_server(() => {
+    store = open_store()
+    (scanner, at) = (store.scanner.with_header("idempotency-key", "count-1"), now() - 1h)
+    first = send_dated_count(scanner, "beans", 5, at)
+    _ = put_out(store.boss, "beans", 2)
+    retried = send_dated_count(scanner, "beans", 5, at)
+    expect retried.status() == 200 and retried.body == first.body
+    expect store.boss.get("/products/beans").int_at("count.on_shelf") == 29
+  })
+}
+
+test "a count's time has to be a real one, with a zone" with scenarios {
+  with_server(() => {
+    store = open_store()
+    for at in ["yesterday", "2026-01-05T09:00:00", "2026-01-05", "2026-02-30T09:00:00Z", ""] {
+      expect send_count_at(store.scanner, 5, at).status() == 400
+    }
+
+    expect store.scanner.post("/products/beans/counts", `{"units":5,"at":17}`).status() == 400
+    expect store.boss.get("/products/beans").json_at("count") == "null"
+    expect send_dated_count(store.scanner, "peas", 5, now() - 1h).status() == 404
+    expect store.scanner.post("/products/beans/counts", `{"units":5,"at":null}`).status() == 200
+  })
+}
+
+test "a count of any age keeps its time through a restart" with scenarios {
+  at = each("0000-01-01T00:00:00.000Z", "1969-12-31T23:59:59.999Z", "2026-01-05T09:00:00.000001Z")
+  with_server(() => {
+    store = open_store()
+    expect send_count_at(store.scanner, 5, at).status() == 200
+    power_loss()
+    start([])
+    expect store.boss.get("/products/beans").text_at("count.at") == at
+  })
+}
+
+test "setting the server's clock back doesn't let in a count from before a restock" with scenarios {
+  with_server(() => {
+    store = open_store()
+    _ = send_count(store.scanner, "beans", 5)
+    late_at = now() + 10m
+    move_clock(20m)
+    expect put_out(store.boss, "beans", 1).status() == 200
+
+    move_clock(-1h)
+    expect send_count(store.scanner, "beans", 17).status() == 200
+    expect put_out(store.boss, "beans", 1).status() == 200
+    expect is_refused_as_stale(send_dated_count(store.scanner, "beans", 5, late_at))
+    move_clock(2h)
+    expect is_refused_as_stale(send_dated_count(store.scanner, "beans", 5, late_at))
+  })
+}
+
+test "a product that's removed and added again starts afresh" with scenarios {
+  with_server(() => {
+    store = open_store()
+    _ = send_count(store.scanner, "beans", 5)
+    expect put_out(store.boss, "beans", 2).status() == 200
+    expect store.boss.delete("/products/beans").status() == 204
+    expect save_product(store.boss, "beans", 30, 12).status() == 201
+    expect send_dated_count(store.scanner, "beans", 6, now() - 1h).status() == 200
   })
 }
 

@@ -57,6 +57,26 @@ test "a count, a restock and a new capacity that arrive together never overfill 
   })
 }
 
+test "whatever fails, late counts that race a restock don't bring its cases back" with scenarios {
+  with_server(() => {
+    store = open_store()
+    (older_at, newer_at) = (now() - 30m, now() - 20m)
+    _ = send_dated_count(store.scanner, "beans", 4, now() - 1h)
+    (_, newer, restocked) = simulate(
+      () => tasks.all(
+        () => send_dated_count(store.scanner, "beans", 6, older_at),
+        () => send_dated_count(store.scanner, "beans", 5, newer_at),
+        () => put_out(store.boss, "beans", 2),
+      )
+    )
+
+    _ = send_dated_count(store.scanner, "beans", 6, older_at)
+    shelf = store.boss.get("/products/beans")
+    if newer.end is :status(200) { expect shelf.int_at("count.units") == 5 }
+    if restocked.end is :status(200) { expect shelf.int_at("pick.cases") == 0 }
+  })
+}
+
 test "whatever fails, an acknowledged removal or revocation keeps them out" with scenarios {
   with_server(() => {
     store = open_store()
@@ -306,6 +326,7 @@ const requests: List<(Text, Text, Text)> = [
   ("PUT", "/products/$", `{"$":"$"}`),
   ("DELETE", "/products/$", ""),
   ("POST", "/products/$/counts", `{"units":5}`),
+  ("POST", "/products/beans/counts", `{"units":5,"at":"$"}`),
   ("POST", "/products/$/restocks", `{"cases":1}`),
   ("GET", "/picks?from=$&limit=$", ""),
   ("POST", "/$", ""),

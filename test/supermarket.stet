@@ -46,7 +46,7 @@ fn save_and_count(boss: web.Client, scanner: web.Client, product: Int) {
     .put("capacity", capacity_of(product))
     .put("pack_size", pack_size_of(product))
   _ = boss.request("/products/{sku}", web.Request { method: "PUT", body: :json(form.finish()) })
-  count = json.object().put("units", units_of(product))
+  count = json.object().put("units", units_of(product)).put("at", "2026-01-05T10:00:00+01:00")
   _ = scanner.post_json<Shelf>("/products/{sku}/counts", count.finish())
 }
 
