@@ -1,7 +1,8 @@
 # Notes
 
 ## Open questions
-- **Do scanners hold counts back while they're offline?** Here the count that arrives last is taken as the truth, which can break rules 1 and 5 on the real shelf. Count 5 of 30, put out two cases of 12, and let an earlier count of 5 arrive: both cases are asked for again. The alternative is for counts to carry the time that they were made, which every scanner would have to send.
+- **Should a restock be remembered once its product is removed?** Here a product that's removed and added again is a new shelf, so a count from before the removal is taken, and can ask for cases that are already out, despite rule 8. The alternative is to keep a time for every SKU that was ever removed.
+- **What if the server's clock is set back?** Then a count can be both later than its arrival, which should count as having no `at`, and earlier than the shelf's count or restock. Here rules 8 and 9 win, and it's refused. So after a fast server clock is put right, a shelf that was restocked meanwhile takes only counts with no `at` until that time comes round.
 - **How does a pick leave the list?** The spec doesn't say. Here staff report how many cases they've put on the shelf, and the pick shrinks by that many. The alternative is to reserve a pick before setting off, and report against that. Without it, each of these leaves a shelf's record wrong until it's next counted:
   - Two people set off with the same pick. A report of more than is left is refused whole, so the rest is still asked for.
   - The shelf is counted after the cases go out, but before they're reported. If they'd fit again they're added again, and a real gap gets no pick.
@@ -18,10 +19,15 @@
 5. A gap is filled once: cases that have been put out aren't asked for again, and counts never add up.
 6. A count or a restock that was acknowledged isn't lost, and the backroom's screen hears of it.
 7. Only a manager changes products, staff and scanners. Someone who has left, or a scanner that's been revoked, can't get in.
+8. A count that says it was made before cases were put out never gets those cases asked for again, in whatever order things arrive, and after a restart too.
+9. A count that says it's older never replaces a newer one.
+10. Only a scanner saves a count, in its own name, and none is dated later than it arrived.
 
 ## Other rules
 - Only a scanner sends counts, and that's all that its key can do. Only a shelf's latest count is kept.
 - A count up to 2^63 - 1 is accepted, so a product's barcode that's scanned into the quantity is flagged. A larger one gets 400.
+- An `at` of null is the same as none. A count's time is kept to the microsecond, and the server's own times are whole milliseconds.
+- A count that's the same as the present one, in its units, time and scanner, changes nothing, so screens get no event.
 - A flag stays until the shelf is counted again, or its capacity is raised to fit.
 - Changing a product's capacity or pack size works its pick out again from what's on the shelf. If that no longer fits, the shelf is flagged.
 - A capacity may be 0, or smaller than a pack. Such a shelf is never picked for.

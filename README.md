@@ -30,7 +30,7 @@ Count the shelf, read the pick list, and report the cases that were put out.
 ## Routes
 | Route | Who | What it does |
 |-|-|-|
-| `POST /products/:sku/counts` `{units}` | scanner | Replaces the shelf's count |
+| `POST /products/:sku/counts` `{units, at}` | scanner | Replaces the shelf's count. `at` is optional. A count that's out of date gets 409 `stale_count` |
 | `GET /picks` | staff | The shelves that need a case or more, by location |
 | `GET /flags` | staff | The shelves that are over capacity, by location |
 | `GET /updates` | staff | Server-sent events: `changed` at once, and whenever a shelf changes. Read the lists again at each. It ends when the session does |
@@ -52,33 +52,47 @@ Managers are staff too. A shelf looks like this, and its `count` and `pick` are 
 
 - `on_shelf` is the counted `units` plus what has been put out since. `room_left` is the gap that the pick leaves, because part of a case is held back.
 - A list of shelves is `{items, next}`, with 200 to a page. Pass `next` as `?from=` for the following page, and `?limit=` for up to 1,000.
-- Send an `idempotency-key` header with each count and restock, so that a retry within a day isn't applied twice.
+- Send an `idempotency-key` header with each count and restock, so that a retry within a day isn't applied twice. A retry of one that was accepted gets its first answer.
+
+## Counts that arrive late
+A scanner that may hold counts back should send `at`, the time at which the shelf was counted, such as `2026-01-05T09:00:00Z` or `2026-01-05T10:00:00+01:00`. One that can't be read, or has no zone, gets 400. The shelf's `count.at` shows it in UTC.
+- A count is out of date if its `at` is earlier than the shelf's present count, or than the time at which a restock of that shelf was last reported. It changes nothing, and the shelf should be counted again. An equal time isn't earlier, and neither a count's age nor a change to the product matters.
+- A count with no `at` is dated on arrival, and is never out of date. One whose `at` is later than its arrival is treated as having none.
+
+That has limits:
+- **It protects only counts that carry their time.** A late one without `at` still asks again for cases that are already out.
+- **It trusts the scanner's clock,** and compares it with the server's, so keep both right. A fast scanner's late count can pass for a new one, and a slow scanner's new count can be refused.
+- A restock that an earlier version saved has no time, so only the count's time is compared. Once this version has opened the data, an earlier one won't, so back it up first.
 
 ## What's proved, and what's tested
 **Proved,** for every count, capacity and pack size:
 - A pick is a whole number of cases, never negative, and the most that fit. So it never takes a shelf past its capacity, and a gap of a pack or more gets at least one case.
 - A shelf is flagged exactly when it's over capacity, and then picks nothing.
 - Both of those hold of the record that's built for a reply. It has the stored shelf's SKU, name, location and count, and its `room_left` is just what the pick leaves.
-- A scanner's count of a known product is accepted, and replaces the one before.
-- Reporting cases is accepted exactly when the shelf has been counted and they fit, and takes just that many off the pick.
-- Saving a product leaves its count as it was. None of those three changes touches another shelf.
+- A scanner's count of a known product is accepted exactly when it has no `at`, or one that's no earlier than the shelf's count and its last restock. It then replaces the one before, and is dated at its `at` or its arrival, whichever is earlier. A refused one changes nothing.
+- Reporting cases is accepted exactly when the shelf has been counted and they fit, and takes just that many off the pick. Any count from before the report is then out of date.
+- Saving a product leaves its count and the time of its last restock as they were. None of those three changes touches another shelf.
 - The pick list holds exactly the shelves that a case fits on, and the flags exactly those that are over capacity. Each item on a page describes a stored shelf.
 
 **Proved of every route,** including any that's added later:
 - A shelf keeps its count until its product is removed.
-- Only a scanner saves a new count, in its own name and at the present time, with no earlier restock carried over.
+- Only a scanner saves a new count, in its own name and dated no later than it arrived, with no earlier restock carried over.
+- A count that's dated before its arrival is never earlier than the one that it replaces, or than the shelf's last restock.
+- Each restock's time is saved. Nothing else changes that time, it never goes back, and it stays until the product is removed.
 - Any other change to a count leaves what was counted alone, only adds whole cases, and doesn't overfill the shelf.
 - Each change to a shelf raises the revision that screens watch.
 - Only `/login`, `/forgot`, `/reset` and `/healthz` can be used without signing in.
 
 It's also proved that the routes in src/staff.stet and src/scanners.stet, and those that write in src/products.stet, ask for a manager. The limits in package.stet keep inviting, removing and making keys in the first two.
 
-**Where the proofs stop.** They trust the library's store, and its word for who is calling and in what role. They're about calls that return, and a change that's accepted can still fail to be saved, as on a full disk. The rules on every route don't look back at counts that were saved before them. And they're about the shelf as it's recorded: a count or a report that arrives late can make that differ from the real one, as NOTES.md describes.
+**Where the proofs stop.** They trust the library's store, and its word for who is calling and in what role. They're about calls that return, and a change that's accepted can still fail to be saved, as on a full disk. The rules on every route don't look back at counts that were saved before them. And they're about the shelf as it's recorded: a late count with no `at`, a wrong clock or a late report can make that differ from the real one, as described above and in NOTES.md.
 
 **Checked on every change,** and tested: only a manager changes a product, and only staff put cases out.
 
 **Only tested:**
-- That the routes pass on the numbers that they're sent, read the right list, and turn its records into JSON.
+- That the routes pass on the numbers and times that they're sent, read the right list, and turn its records into JSON.
+- That an out-of-date count is answered with `stale_count`, sends no event, and is still refused after a restart.
+- That a pick fits the real shelf, however late dated counts arrive, if the clocks are right and restocks are reported at once.
 - The order of the lists, and that their pages hold all of the list's shelves and no others.
 - That events reach the screen, and stop when its session ends.
 - That a scanner's key opens no other route, and that someone who has left or a revoked scanner stays out, even in the middle of a request or after a restart. A manager's open invitations end when they leave, but the keys that they made don't.
