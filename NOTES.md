@@ -3,13 +3,6 @@
 ## Open questions
 - **Should a restock be remembered once its product is removed?** Here a product that's removed and added again is a new shelf, so a count from before the removal is taken, and can ask for cases that are already out, despite rule 8. The alternative is to keep a time for every SKU that was ever removed.
 - **What if the server's clock is set back?** Then a count can be both later than its arrival, which should count as having no `at`, and earlier than the shelf's count or restock. Here rules 8 and 9 win, and it's refused. So after a fast server clock is put right, a shelf that was restocked meanwhile takes only counts with no `at` until that time comes round.
-- **How does a pick leave the list?** The spec doesn't say. Here staff report how many cases they've put on the shelf, and the pick shrinks by that many. The alternative is to reserve a pick before setting off, and report against that. Without it, each of these leaves a shelf's record wrong until it's next counted:
-  - Two people set off with the same pick. A report of more than is left is refused whole, so the rest is still asked for.
-  - The shelf is counted after the cases go out, but before they're reported. If they'd fit again they're added again, and a real gap gets no pick.
-  - The pack size is changed before the report, which is then taken at the new size.
-- **Should a manager's scanner keys end when they leave?** Here they don't, since every scanner that they set up would stop. But one who kept a copy of a key can still send counts, and one who accepted an invitation to a second address still has that account, despite rule 7. So when a manager leaves, or their account is stolen, replace the keys in `GET /scanners` whose `creator` they are, and look through `GET /staff`.
-- **Should managers be able to promote staff?** Here only the server's settings add a manager, and any manager can remove the others without giving a password.
-- **Can a product be on two shelves?** Here it has one, and the service runs one store.
 
 ## Rules that must always hold
 1. What I bring out fits: the counted units, plus the picked cases times the pack size, never exceed the facing capacity.
@@ -24,6 +17,11 @@
 10. Only a scanner saves a count, in its own name, and none is dated later than it arrived.
 
 ## Other rules
+- There is one store, and a product has one shelf.
+- A pick isn't reserved. Staff report the cases that they've put out, and it shrinks by that many. So each of these leaves a shelf's record wrong until it's next counted:
+  - Two people set off with the same pick, or a count shrinks it while they're on their way. A report of more than is left is refused whole, so the rest is still asked for. A refused report makes no count out of date.
+  - The shelf is counted after the cases go out, but before they're reported. If they'd fit again they're added again, and a real gap gets no pick.
+  - The pack size is changed before the report, which is then taken at the new size.
 - Only a scanner sends counts, and that's all that its key can do. Only a shelf's latest count is kept.
 - A count up to 2^63 - 1 is accepted, so a product's barcode that's scanned into the quantity is flagged. A larger one gets 400.
 - An `at` of null is the same as none. A count's time is kept to the microsecond, and the server's own times are whole milliseconds.
@@ -37,7 +35,7 @@
 - An invitation lasts a week. Inviting someone again before they accept sends a new one and ends the old, and so does `POST /forgot` until the week is up.
 - A reset code lasts an hour, and using it signs that person out everywhere. Nobody is mailed a second reset code within ten minutes of an unused one, and the second ends the first.
 - An open `GET /updates` is sent nothing more once its session has ended, by a logout, a reset, a removal or age.
-- A manager can remove anyone else, including another manager, but not themselves. The settings add an address as a manager only once, so a restart doesn't bring a removed one back or undo a reset. Nor do they promote someone who's already on the staff.
-- To promote someone, remove them first, and then start with their address in the settings. If it's named while they're still on the staff, that address can never be a manager's.
-- A scanner's key works until it's revoked, even after the manager who made it has left. The store may have 1,000.
+- A manager can remove anyone else, including another manager, without giving a password, but not themselves.
+- Only the settings add a manager. They add an address only once, so a restart doesn't bring a removed one back or undo a reset. Nor do they promote someone who's already on the staff.
+- Scanners' keys belong to the store. One works until it's revoked, even after the manager who made it has left. The store may have 1,000.
 - Removing a manager also removes those whom they were the last to invite and who haven't accepted yet. To keep such an invitation, send it again first. One with no recorded sender, from an earlier version, ends when any manager is removed.

@@ -15,6 +15,8 @@ An HTTP service that turns a grocery store's shelf counts into the backroom's pi
 | `HOST`, `PORT`, `DATA` | Where it listens and keeps its data: 127.0.0.1, 8080 and data/ by default |
 | `HOSTS` | The names that it answers to once it's deployed |
 
+Only the settings add a manager. To promote someone, first remove them with `DELETE /staff/:id`, and then start with their address in `MANAGER_EMAIL` and a password for them in `MANAGER_PASSWORD`. **Don't name a person who is still on the staff.** They won't be promoted, and that address can then never be a manager's.
+
 Log in, and put the reply's `token` in TOKEN. Then add a product and a scanner, and put the scanner's `key` in KEY.
 
     curl 127.0.0.1:8080/login --json '{"email":"boss@example.com","password":"a long password"}'
@@ -63,6 +65,12 @@ That has limits:
 - **It protects only counts that carry their time.** A late one without `at` still asks again for cases that are already out.
 - **It trusts the scanner's clock,** and compares it with the server's, so keep both right. A fast scanner's late count can pass for a new one, and a slow scanner's new count can be refused.
 - A restock that an earlier version saved has no time, so only the count's time is compared. Once this version has opened the data, an earlier one won't, so back it up first.
+
+## When a manager leaves
+Removing a manager ends their sessions and their open invitations. But scanners' keys belong to the store, and go on working. So when a manager leaves, or their account is stolen:
+1. Note their `id` in `GET /staff`, and remove them.
+2. Replace each key in `GET /scanners` whose `creator` they are, since a copy could still send counts. Make a new key, put it on the scanner, and revoke the old one.
+3. Look through `GET /staff`, and remove any account that you don't know. They may have accepted an invitation to a second address of their own.
 
 ## What's proved, and what's tested
 **Proved,** for every count, capacity and pack size:

@@ -271,10 +271,12 @@ test "an invitation that's sent as its sender is removed doesn't outlast them" w
 test "a scanner's key outlasts the manager who made it" with scenarios {
   with_server(() => {
     store = open_store()
+    boss_id = id_of("boss")
     heir = replace_boss()
     wait(day * 2)  // for the library to clear up after the removal
     expect send_count(store.scanner, "beans", 5).status() == 200
 
+    expect heir.get("/scanners").text_at("scanners.0.creator") == boss_id
     id = heir.get("/scanners").text_at("scanners.0.id")
     expect heir.delete("/scanners/{id}").status() == 204
     expect send_count(store.scanner, "beans", 5).status() == 401
