@@ -1,8 +1,7 @@
 # Notes
 
 ## Open questions
-- **Should a restock be remembered once its product is removed?** Here a product that's removed and added again is a new shelf, so a count from before the removal is taken, and can ask for cases that are already out, despite rule 8. The alternative is to keep a time for every SKU that was ever removed.
-- **What if the server's clock is set back?** Then a count can be both later than its arrival, which should count as having no `at`, and earlier than the shelf's count or restock. Here rules 8 and 9 win, and it's refused. So after a fast server clock is put right, a shelf that was restocked meanwhile takes only counts with no `at` until that time comes round.
+None.
 
 ## Rules that must always hold
 1. What I bring out fits: the counted units, plus the picked cases times the pack size, never exceed the facing capacity.
@@ -15,17 +14,27 @@
 8. A count that says it was made before cases were put out never gets those cases asked for again, in whatever order things arrive, and after a restart too.
 9. A count that says it's older never replaces a newer one.
 10. Only a scanner saves a count, in its own name, and none is dated later than it arrived.
+11. No shelf is on two trips, and what a trip says to put out always fits, whatever has changed since it started.
+12. No gap is lost: a shelf with room for a case is on the pick list, or on the open trip of someone who's still on the staff.
+13. A trip's cases are recorded at most once, and a finish is saved whole or not at all.
 
 ## Other rules
 - There is one store, and a product has one shelf.
-- A pick isn't reserved. Staff report the cases that they've put out, and it shrinks by that many. So each of these leaves a shelf's record wrong until it's next counted:
+- A product that's removed and added again is a new shelf. So a count from before the removal is taken, and can ask for cases that are already out.
+- A count that says it's older than the shelf's count or restock is refused even after the server's clock is set back. So once a fast server clock is put right, a shelf that was restocked meanwhile takes only counts with no `at` until that time comes round.
+- Only a trip reserves a pick. Without one, staff report the cases that they've put out, and it shrinks by that many. So each of these leaves a shelf's record wrong until it's next counted:
   - Two people set off with the same pick, or a count shrinks it while they're on their way. A report of more than is left is refused whole, so the rest is still asked for. A refused report makes no count out of date.
   - The shelf is counted after the cases go out, but before they're reported. If they'd fit again they're added again, and a real gap gets no pick.
   - The pack size is changed before the report, which is then taken at the new size.
+- A trip's lines show each product's present name and location, so moving a product can reorder them. It stays on the trip even if it leaves the trip's `aisle`.
+- A line whose `cases` has fallen to 0 stays on its trip, and rises again if the pick does. Finishing it isn't a restock, so it makes no count out of date.
+- An `aisle` that's empty or null is the same as none, and so is a `no_stock`. A SKU may be in `no_stock` twice, and its shelf is marked even if its line was for 0 cases.
+- A `no_stock` mark stays through changes to the product. Any accepted count clears it, even one that was made before the mark.
+- A trip belongs to a person and not to a session, so logging out or resetting a password leaves it open.
 - Only a scanner sends counts, and that's all that its key can do. Only a shelf's latest count is kept.
 - A count up to 2^63 - 1 is accepted, so a product's barcode that's scanned into the quantity is flagged. A larger one gets 400.
 - An `at` of null is the same as none. A count's time is kept to the microsecond, and the server's own times are whole milliseconds.
-- A count that's the same as the present one, in its units, time and scanner, changes nothing, so screens get no event.
+- A count that's the same as the present one, in its units, time and scanner, changes nothing unless it clears `no_stock`, so screens get no event.
 - A flag stays until the shelf is counted again, or its capacity is raised to fit.
 - Changing a product's capacity or pack size works its pick out again from what's on the shelf. If that no longer fits, the shelf is flagged.
 - A capacity may be 0, or smaller than a pack. Such a shelf is never picked for.
