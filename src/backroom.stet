@@ -5,6 +5,7 @@ import server/http { Request, Response, SignedIn }
 import server/rules
 import server/updates
 import server/verbs { Verbs }
+import ./picking { SomeCases }
 import ./state { database, Sku, State }
 import ./views { PageWanted, ShelfPage, ShelfView }
 
@@ -36,7 +37,6 @@ fn watch(caller: SignedIn<Text>, edit out: http.Stream, request: Request) {
   })
 }
 
-type SomeCases = Int where 1 <= it
 data Restock is json.Json { cases: SomeCases }
 
 // It may be for only part of the pick, as when the backroom has run short.

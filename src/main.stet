@@ -18,6 +18,7 @@ import ./products
 import ./scanners
 import ./staff
 import ./state { database, manager_role }
+import ./trips
 
 // Only a manager adds people, so nobody can take a stranger's address as their name.
 const store_options = saved_state.Options { members: members.Options { names: :emails } }
@@ -35,6 +36,7 @@ fn add_routes(edit router: http.Router<Text>, mail_sender: Str) {
   products.add_routes(edit router)
   scanners.add_routes(edit router)
   staff.add_routes(edit router)
+  trips.add_routes(edit router)
   router.background(() => account_mail.send_queued(mail_sender))
   router.health("/healthz", () => true)
 }

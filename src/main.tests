@@ -8,7 +8,7 @@ import server/scenarios {
 }
 import ./scenes {
   Store, add_scanner, hire, id_of, invitation_for, listed, now, open_store, put_out, save_product,
-  scanner_with, send_count, send_dated_count, signed_in, try_login, with_server,
+  scanner_with, send_count, send_dated_count, signed_in, start_trip, try_login, with_server,
 }
 
 fn keyed(client: TestClient, key: Str) -> TestClient { client.with_header("idempotency-key", key) }
@@ -284,6 +284,12 @@ fn set_up_team(name: Str) -> Customer {
   }
 
   _ = put_out(worker, "{name}-beans", 1)
+  for sku in ["{name}-rice", "{name}-soup"] {
+    _ = save_product(boss, sku, 20, 10, name)
+    _ = send_count(scanner, sku, 0)
+  }
+
+  expect start_trip(worker, 3, name).status() == 201
 
   leaver = hire(boss, "{name}-leaver")
   _ = boss.delete("/staff/{id_of("{name}-leaver")}")
@@ -329,6 +335,8 @@ const requests: List<(Text, Text, Text)> = [
   ("POST", "/products/beans/counts", `{"units":5,"at":"$"}`),
   ("POST", "/products/$/restocks", `{"cases":1}`),
   ("GET", "/picks?from=$&limit=$", ""),
+  ("POST", "/trips", `{"max_cases":1,"aisle":"$"}`),
+  ("GET", "/trips/$", ""),
   ("POST", "/$", ""),
 ]
 

@@ -3,6 +3,7 @@ must not panic
 
 pub type Units = Int where 0 <= it
 pub type Cases = Int where 0 <= it
+pub type SomeCases = Int where 1 <= it
 pub type PackSize = Int where 1 <= it
 
 // `room_left` is the gap that remains once the cases are out. It would take part of a case to fill

@@ -101,6 +101,23 @@ pub fn put_out(client: TestClient, sku: Str, cases: Int) -> Reply {
   client.post("/products/{sku}/restocks", json.object().put("cases", cases).finish())
 }
 
+pub fn start_trip(client: TestClient, max_cases: Int, aisle: Str? = none) -> Reply {
+  var body = json.object().put("max_cases", max_cases)
+  if aisle is some(text) { body = body.put("aisle", text) }
+  client.post("/trips", body.finish())
+}
+
+// A trip's lines, as in "beans:1/2", which is one case to put out, of two that were taken.
+pub fn lines_in(trip: Reply) -> Text {
+  var lines = List<Text>()
+  for i in 0..trip.int_at("lines.size") {
+    (cases, taken) = (trip.int_at("lines.{i}.cases"), trip.int_at("lines.{i}.taken"))
+    lines.push("{trip.text_at("lines.{i}.sku")}:{cases}/{taken}")
+  }
+
+  lines.join(" ")
+}
+
 pub type Store { pub boss: TestClient, pub scanner: TestClient }
 
 // A store with one scanner, and a shelf for 30 tins of beans, which come in cases of 12.

@@ -1,5 +1,5 @@
 // A product's place on the shelf, and what's known to be on it.
-import ./picking { Cases, PackSize, Pick, Units }
+import ./picking { Cases, PackSize, Pick, SomeCases, Units }
 
 pub type ProductName = Text where not it.is_blank() and it.char_count() <= 200
 pub type Location = Text where it.char_count() <= 100
@@ -18,10 +18,19 @@ pub fn Count.new(units: Units, at: Moment, scanner_id: Str) -> Count {
   Count { units, on_shelf: units, at, scanner_id }
 }
 
+// A shelf's place on a trip. `taken` is how many cases were loaded for it.
+pub data Line { trip_id: Text, taken: SomeCases }
+
 // Only the latest count is kept. The pick isn't stored, so it can't be left behind when the count
 // or the product changes. `restocked_at` is the latest time at which a restock was reported. Those
-// that an earlier version saved have none.
-pub data Shelf { product: Product, count: Count? = none, restocked_at: Moment? = none }
+// that an earlier version saved have none. A trip's lines are kept on their shelves, so that no
+// shelf can be on two.
+pub data Shelf {
+  product: Product,
+  count: Count? = none,
+  restocked_at: Moment? = none,
+  line: Line? = none,
+}
 
 // A shelf that has never been counted has no pick.
 pub fn Shelf.pick(self) -> Pick? {
@@ -32,6 +41,21 @@ pub fn Shelf.pick(self) -> Pick? {
 
   count = try @count
   picking.pick_for(count.on_shelf, @product.capacity, @product.pack_size)
+}
+
+// How many cases may be put out now. On a trip, that's no more than were taken.
+pub fn Shelf.cases_due(self) -> Cases {
+  pick = @pick() else return 0
+  min(pick.cases, @line?.taken else pick.cases)
+}
+
+// Puts this shelf's pick on a trip, or as much as there's room for, and returns the cases taken.
+pub fn Shelf.load(edit self, trip_id: Str, room: SomeCases) -> SomeCases {
+  require @line is none and @cases_due() >= 1
+
+  taken = min(@cases_due(), room)
+  @line = Line { trip_id, taken }
+  taken
 }
 
 // Whether a count that was made at this time would be out of date.

@@ -18,19 +18,30 @@ spec fn has_room_for_case(shelf: Shelf) -> Bool {
   shelf.count is some(count) and count.on_shelf + shelf.product.pack_size <= shelf.product.capacity
 }
 
+spec fn is_to_pick(shelf: Shelf) -> Bool { has_room_for_case(shelf) and shelf.line is none }
+
 spec fn is_over_capacity(shelf: Shelf) -> Bool {
   shelf.count is some(count) and count.on_shelf > shelf.product.capacity
 }
 
-// The shelves that need someone's attention, by location.
-pub data ShelfIndexes { to_pick: store.Index<Text>, flagged: store.Index<Text> }
+pub data ShelfIndexes {
+  // The shelves that need someone's attention, by location.
+  to_pick: store.Index<Text>,
+  flagged: store.Index<Text>,
+
+  // The picks that a new trip may take, by location, with the empty shelves kept apart.
+  to_load_first: store.Index<Text>,
+  to_load_next: store.Index<Text>,
+
+  on_trip: store.Index<Text>,  // by the trip's id
+}
 
 pub ShelfIndexes is store.Indexes<Text, Shelf> {
   fn add_keys(edit self, _sku: Text, shelf: Shelf) {
     // A shelf is filed under its own location, on just the list that it belongs on.
     claim every key: Text {
       @to_pick.has(key)
-        == ((old @to_pick).has(key) or key == shelf.product.location and has_room_for_case(shelf))
+        == ((old @to_pick).has(key) or key == shelf.product.location and is_to_pick(shelf))
     }
 
     claim every key: Text {
@@ -38,14 +49,31 @@ pub ShelfIndexes is store.Indexes<Text, Shelf> {
         == ((old @flagged).has(key) or key == shelf.product.location and is_over_capacity(shelf))
     }
 
+    if shelf.line is some(line) { @on_trip.add(line.trip_id) }
     pick = shelf.pick() else return
-    if pick.cases > 0 { @to_pick.add(shelf.product.location) }
-    if pick.is_flagged { @flagged.add(shelf.product.location) }
+    location = shelf.product.location
+    if pick.is_flagged { @flagged.add(location) }
+    if pick.cases == 0 or shelf.line is not none { return }
+    @to_pick.add(location)
+    if shelf.count?.on_shelf == 0 {
+      @to_load_first.add(location)
+    } else {
+      @to_load_next.add(location)
+    }
   }
+}
+
+// An open trip. Its lines are on its shelves, and nothing is kept of one that has ended.
+pub data Trip { staff_id: Text, started_at: Moment }
+pub data TripIndexes { holder: store.Index<Text> }
+
+pub TripIndexes is store.Indexes<Text, Trip> {
+  fn add_keys(edit self, _id: Text, trip: Trip) { @holder.add_unique(trip.staff_id) }
 }
 
 pub type State {
   pub shelves: store.Table<Text, Shelf, store.InMemory, ShelfIndexes> = store.Table(),  // by SKU
+  pub trips: store.Table<Text, Trip, store.InMemory, TripIndexes> = store.Table(),  // by id
   pub readonly revision: Int = 0,  // It goes up with each change to a shelf.
 
   // Under a member's id, the id of the manager who last invited them.
@@ -59,10 +87,33 @@ pub type ByLocation = store.Iter<Text, Shelf, store.InMemory, store.ByIndex<Text
 pub fn State.shelves_to_pick(self) -> ByLocation { @shelves.all_by(it => it.to_pick) }
 pub fn State.flagged_shelves(self) -> ByLocation { @shelves.all_by(it => it.flagged) }
 
-// No gap is left off the pick list, and nobody is sent to a shelf that has no room for a case.
+// The SKUs of the first picks that a trip to this aisle would load, in that order.
+pub fn State.next_to_load(self, aisle: Str, limit: Int) -> List<Text> {
+  empty = @shelves.all_by(it => it.to_load_first).with_prefix(aisle).limit(limit).keys()
+  others = @shelves.all_by(it => it.to_load_next).with_prefix(aisle).limit(limit - empty.size)
+  empty + others.keys()
+}
+
+// The SKUs of a trip's shelves, in order.
+pub fn State.skus_on(self, trip_id: Str) -> List<Text> {
+  @shelves.all_with_key(it => it.on_trip, trip_id).keys()
+}
+
+pub fn State.indexed_shelf(self, sku: Str) -> Shelf {
+  @shelves.get(sku) else panic("an index only has the SKUs of stored shelves")
+}
+
+// The id of this person's open trip.
+pub fn State.trip_of(self, staff_id: Str) -> Text? {
+  (id, _) = try @trips.find(it => it.holder, staff_id)
+  id
+}
+
+// A gap is only left off the pick list while it's on a trip, and nobody is sent to a shelf that has
+// no room for a case.
 pub proof fn pick_list_is_exact(state: State, sku: Text) {
   claim state.shelves_to_pick().keys().has(sku)
-    == (state.shelves.row(sku) is some(shelf) and has_room_for_case(shelf))
+    == (state.shelves.row(sku) is some(shelf) and is_to_pick(shelf))
 }
 
 pub proof fn flags_are_exact(state: State, sku: Text) {
@@ -83,7 +134,7 @@ pub State is saved_state.Stored {
 
   fn rules(before: State, after: State, edit tx: Tx) {
     // A new table won't compile until it's listed here.
-    State { shelves, revision, invited_by: _ } = after
+    State { shelves, trips: _, revision, invited_by: _ } = after
 
     same_products =
       shelves.all_changes(before.shelves, (_, was, now) => was?.product == now?.product)

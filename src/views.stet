@@ -4,7 +4,7 @@ import server/http
 import server/members
 import server/store
 import ./shelf { Shelf }
-import ./state { manager_role, State }
+import ./state { manager_role, State, Trip }
 
 // `is_invited` means that they haven't chosen a password yet.
 pub data MemberView is json.Json { id: Text, email: Text, is_manager: Bool, is_invited: Bool }
@@ -29,6 +29,7 @@ pub data ShelfView {
   pack_size: Int,
   count: CountView?,
   pick: PickView?,
+  trip_id: Text?,
 }
 
 pub ShelfView is json.Json { writes_null = true }
@@ -43,6 +44,7 @@ pub fn of_shelf(sku: Str, shelf: Shelf) -> ShelfView {
     and result.count?.on_shelf == shelf.count?.on_shelf
   claim result.count?.at == shelf.count?.at and result.count?.scanner_id == shelf.count?.scanner_id
   claim (result.pick is none) == (shelf.count is none)
+  claim result.trip_id == shelf.line?.trip_id
 
   // The spec's rules hold of the numbers that staff read, whatever has been put out since the
   // count.
@@ -76,6 +78,29 @@ pub fn of_shelf(sku: Str, shelf: Shelf) -> ShelfView {
       room_left: pick.room_left,
       is_flagged: pick.is_flagged,
     }),
+    trip_id: shelf.line?.trip_id,
+  }
+}
+
+// `taken` is what was loaded, and `cases` is what to put out.
+pub data LineView { sku: Text, name: Text, location: Text, taken: Int, cases: Int }
+pub data TripView { id: Text, staff_id: Text, started_at: Moment, lines: List<LineView> }
+pub TripView is json.Json
+
+pub fn of_trip(id: Str, trip: Trip, state: State) -> TripView {
+  var lines = state.skus_on(id).map(sku => of_line(sku, state.indexed_shelf(sku)))
+  lines.sort_by(line => (line.location[..], line.sku[..]))
+  TripView { id, staff_id: trip.staff_id, started_at: trip.started_at, lines }
+}
+
+fn of_line(sku: Str, shelf: Shelf) -> LineView {
+  line = shelf.line else panic("each of a trip's shelves has its line")
+  LineView {
+    sku,
+    name: shelf.product.name,
+    location: shelf.product.location,
+    taken: line.taken,
+    cases: shelf.cases_due(),
   }
 }
 

@@ -1,0 +1,62 @@
+// The routes with which staff take a trolley of picks that nobody else will fetch.
+import error
+import json
+import server/http { Request, Response, SignedIn }
+import server/saved_state { Tx }
+import server/verbs { Verbs }
+import ./state { database, State, Trip }
+import ./views { TripView }
+
+pub fn add_routes(edit router: http.Router<Text>) {
+  router.read("GET /trips", list)
+  router.read("GET /trips/:id", show)
+  router.write("POST /trips", open)
+}
+
+data TripList is json.Json { trips: List<TripView> }
+
+// Later ids sort after earlier ones, so the oldest comes first.
+fn list(_: SignedIn<Text>, request: Request) -> TripList {
+  database.read(request, state => TripList {
+    trips: state.trips.all().map(row => views.of_trip(row.key(), row.value(), state)),
+  })
+}
+
+fn show(_: SignedIn<Text>, request: Request, id: Str) -> TripView {
+  database.read(request, state => views.of_trip(id, error.found(state.trips.get(id)), state))
+}
+
+type TrolleySize = Int where 1 <= it <= 200
+data NewTrip is json.Json { max_cases: TrolleySize, aisle: Text? }
+
+fn open(caller: SignedIn<Text>, request: Request, new: NewTrip) -> Response {
+  database.write(request, caller, (state, tx) => {
+    id = tx.new_id()
+    tx.log_after_commit("trip {id} was started by {tx.user_id}")
+    http.json_of(201, open_trip(edit state, tx, id, new.max_cases, new.aisle else ""))
+  })
+}
+
+fn open_trip(edit state: State, tx: Tx, id: Str, max_cases: TrolleySize, aisle: Str) -> TripView {
+  if state.trip_of(tx.user_id) is not none {
+    fail error.conflict("Finish or cancel your open trip first.", code: "trip_open")
+  }
+
+  // Each pick is for a case or more, so the trolley can't take more picks than this.
+  skus = state.next_to_load(aisle, limit: max_cases)
+  if skus.is_empty() {
+    fail error.conflict("There's nothing to load.", code: "nothing_to_pick")
+  }
+
+  var room: Int = max_cases
+  for sku in skus {
+    if room == 0 { break }
+    var shelf = state.indexed_shelf(sku)
+    room -= shelf.load(id, room)
+    state.shelves.put(sku, shelf)
+  }
+
+  trip = Trip { staff_id: tx.user_id, started_at: tx.now }
+  state.trips.insert(id, trip)
+  views.of_trip(id, trip, state)
+}

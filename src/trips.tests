@@ -1,0 +1,121 @@
+import tasks
+import server/scenarios { Reply, TestClient, power_loss, start }
+import ./scenes {
+  hire, id_of, lines_in, listed, now, open_store, save_product, send_count, send_dated_count,
+  start_trip, with_server,
+}
+
+type Shift { boss: TestClient, scanner: TestClient, ann: TestClient, bob: TestClient }
+
+// Three shelves were counted an hour ago. Their picks are 2 of beans, 3 of soup and 2 of rice.
+fn on_shift(scene: fn(Shift)) {
+  with_server(() => {
+    store = open_store()
+    for (sku, location, capacity, pack_size, units) in [
+      ("beans", "A01", 30, 12, 5),
+      ("soup", "A02", 24, 6, 3),
+      ("rice", "B01", 20, 10, 0),
+    ] {
+      _ = save_product(store.boss, sku, capacity, pack_size, location)
+      expect send_dated_count(store.scanner, sku, units, now() - 1h).status() == 200
+    }
+
+    (ann, bob) = (hire(store.boss, "ann"), hire(store.boss, "bob"))
+    scene(Shift { boss: store.boss, scanner: store.scanner, ann, bob })
+  })
+}
+
+const first_picks = "beans:2 soup:3 rice:2"
+
+fn is_conflict(reply: Reply, code: Str) -> Bool {
+  reply.status() == 409 and reply.text_at("error") == code
+}
+
+fn path_of(trip: Reply) -> Text { "/trips/{trip.text_at("id")}" }
+
+test "a trip takes empty shelves first, and nobody else can fetch its picks" with scenarios {
+  on_shift(shift => {
+    (ann, bob) = (shift.ann, shift.bob)
+    expect ann.get("/products/soup").json_at("trip_id") == "null"
+    trip = start_trip(ann, 5)
+    expect trip.status() == 201 and lines_in(trip) == "beans:2/2 soup:1/1 rice:2/2"
+    expect trip.text_at("staff_id") == id_of("ann")
+    expect trip.json_at("lines.1")
+      == `{"sku":"soup","name":"Tinned soup","location":"A02","taken":1,"cases":1}`
+
+    expect listed(bob, "/picks") == ""
+    soup = bob.get("/products/soup")
+    expect soup.text_at("trip_id") == trip.text_at("id") and soup.int_at("pick.cases") == 3
+    expect is_conflict(start_trip(bob, 5), "nothing_to_pick")
+    expect is_conflict(start_trip(ann, 5), "trip_open")
+
+    power_loss()
+    start([])
+    expect bob.get(path_of(trip)).body == trip.body and listed(bob, "/picks") == ""
+    expect bob.get("/trips/unknown").status() == 404
+  })
+}
+
+test "a trip can keep to an aisle, and trips are listed oldest first" with scenarios {
+  on_shift(shift => {
+    (ann, bob) = (shift.ann, shift.bob)
+    anns = start_trip(ann, 3, "A")
+    expect lines_in(anns) == "beans:2/2 soup:1/1"
+    expect is_conflict(start_trip(bob, 10, "b"), "nothing_to_pick")
+    bobs = start_trip(bob, 10)
+    expect lines_in(bobs) == "rice:2/2"
+    expect bob.get("/trips").body == `{"trips":[` + "{anns.body},{bobs.body}]\}"
+  })
+}
+
+test "an aisle is any text that a location begins with" with scenarios {
+  on_shift(shift => {
+    for aisle in ["01", "A011", "A0 ", "A\u{0}", "A".repeat(60_000)] {
+      expect is_conflict(start_trip(shift.ann, 200, aisle), "nothing_to_pick")
+    }
+
+    expect lines_in(start_trip(shift.ann, 200, "A02")) == "soup:3/3"
+    expect lines_in(start_trip(shift.bob, 1, "")) == "rice:1/1"
+    expect lines_in(shift.boss.post("/trips", `{"max_cases":200,"aisle":null}`)) == "beans:2/2"
+  })
+}
+
+test "a line's cases follow the shelf's pick, up to what was taken" with scenarios {
+  on_shift(shift => {
+    path = path_of(start_trip(shift.ann, 7))
+    _ = send_count(shift.scanner, "beans", 17)
+    _ = send_count(shift.scanner, "soup", 25)
+    expect save_product(shift.boss, "rice", 50, 10, "B01").status() == 200
+    expect lines_in(shift.ann.get(path)) == "beans:1/2 soup:0/3 rice:2/2"
+    expect listed(shift.ann, "/flags") == "soup:0" and listed(shift.ann, "/picks") == ""
+  })
+}
+
+test "lines are in order of their present location, and then of SKU" with scenarios {
+  on_shift(shift => {
+    path = path_of(start_trip(shift.ann, 7))
+    _ = save_product(shift.boss, "beans", 30, 12, "C01")
+    _ = save_product(shift.boss, "soup", 24, 6, "B01")
+    expect lines_in(shift.ann.get(path)) == "rice:2/2 soup:3/3 beans:2/2"
+  })
+}
+
+test "two people who start together get different picks" with scenarios {
+  on_shift(shift => {
+    (anns, bobs) = simulate(
+      only: [],
+      () => tasks.all(() => start_trip(shift.ann, 4), () => start_trip(shift.bob, 4)),
+    )
+    expect [lines_in(anns), lines_in(bobs)].sorted() == ["beans:2/2 rice:2/2", "soup:3/3"]
+  })
+}
+
+test "a trolley holds a whole number of cases, from 1 to 200" with scenarios {
+  on_shift(shift => {
+    for body in [`{"max_cases":0}`, `{"max_cases":201}`, `{"max_cases":1.5}`, `{}`] {
+      expect shift.ann.post("/trips", body).status() == 400
+    }
+
+    expect listed(shift.ann, "/picks") == first_picks
+  })
+}
