@@ -3,6 +3,7 @@ import error
 import json
 import server/http { Request, Response, SignedIn }
 import server/rules
+import server/saved_state { Tx }
 import server/updates
 import server/verbs { Verbs }
 import ./picking { SomeCases }
@@ -43,18 +44,24 @@ data Restock is json.Json { cases: SomeCases }
 fn restock(caller: SignedIn<Text>, request: Request, sku: Sku, done: Restock) -> Response {
   database.write(request, caller, (state, tx) => {
     tx.log_after_commit("{sku} was restocked by {tx.user_id}")
-    http.json_of(200, save_restock(edit state, sku, done.cases, tx.now))
+    http.json_of(200, save_restock(edit state, tx, sku, done.cases))
   })
 }
 
-fn save_restock(edit state: State, sku: Sku, cases: SomeCases, now: Moment) -> ShelfView {
+fn save_restock(edit state: State, tx: Tx, sku: Sku, cases: SomeCases) -> ShelfView {
   spec before = (old state).shelves.row(sku)
 
-  // A report is taken exactly when the shelf has been counted and the cases fit.
+  // A report is taken exactly when the shelf has been counted and the cases fit. If it's on a
+  // trip, that has to be the caller's, and to have taken that many.
   claim succeeds
     == (before is some(was)
       and was.count is some(count)
-      and count.on_shelf + cases * was.product.pack_size <= was.product.capacity)
+      and count.on_shelf + cases * was.product.pack_size <= was.product.capacity
+      and if was.line is some(line) {
+        (old state).trips.row(line.trip_id)?.staff_id == tx.user_id and cases <= line.taken
+      })
+
+  claim if fails { state == old state }
 
   // Just those cases come off the stored shelf's pick, and the reply shows what's left.
   claim if succeeds {
@@ -65,6 +72,7 @@ fn save_restock(edit state: State, sku: Sku, cases: SomeCases, now: Moment) -> S
       and was.count is some(earlier)
       and shelf.count is some(count)
       and count.on_shelf == earlier.on_shelf + cases * was.product.pack_size
+      and shelf.line is none
       and result == views.of_shelf(sku, shelf)
   }
 
@@ -72,14 +80,24 @@ fn save_restock(edit state: State, sku: Sku, cases: SomeCases, now: Moment) -> S
   claim if succeeds {
     before is some(was)
       and state.shelves.row(sku) is some(shelf)
-      and every at: Moment { shelf.outdates(at) == (at < now or was.outdates(at)) }
+      and every at: Moment { shelf.outdates(at) == (at < tx.now or was.outdates(at)) }
   }
 
   var shelf = error.found(state.shelves.get(sku))
-  if not shelf.restock(cases, now) {
-    fail error.conflict("That's more cases than this shelf's pick.", code: "no_room")
+  trip_id = shelf.line?.trip_id
+  if trip_id is some(id) and state.trips.get(id)?.staff_id != tx.user_id {
+    fail error.conflict("This shelf is on someone else's trip.", code: "on_trip")
+  }
+
+  if not shelf.restock(cases, tx.now) {
+    if trip_id is none {
+      fail error.conflict("That's more cases than this shelf's pick.", code: "no_room")
+    }
+
+    fail error.conflict("That's more cases than your trip has for this shelf.", code: "no_room")
   }
 
   state.shelves.put(sku, shelf)
+  if trip_id is some(id) and state.line_count(id) == 0 { state.trips.remove(id) }
   views.of_shelf(sku, shelf)
 }

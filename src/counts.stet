@@ -44,6 +44,7 @@ fn save_count(edit state: State, tx: Tx, sku: Sku, units: Units, at: Moment?) ->
       and state.shelves.row(sku) is some(shelf)
       and shelf.product == before?.product
       and shelf.restocked_at == before?.restocked_at
+      and shelf.line == before?.line
       and shelf.count?.at == (if at is some(made) and made <= tx.now { made } else { tx.now })
       and shelf.count?.units == units
       and shelf.count?.on_shelf == units

@@ -49,15 +49,25 @@ fn save(manager: Staff<Text>, request: Request, sku: Sku, form: ProductForm) -> 
 }
 
 fn put_product(edit state: State, sku: Sku, product: Product) -> ShelfView {
+  spec before = (old state).shelves.row(sku)
+
+  // Only a new pack size for a shelf that's on a trip is refused.
+  claim fails
+    == (before is some(was) and was.line is not none and was.product.pack_size != product.pack_size)
+
   // What's on the shelf stays as it was, so cases that have been put out aren't asked for again.
-  claim state.shelves.differs_only_at((old state).shelves, sku)
-    and state.shelves.row(sku) is some(shelf)
-    and shelf.product == product
-    and shelf.count == (old state).shelves.row(sku)?.count
-    and shelf.restocked_at == (old state).shelves.row(sku)?.restocked_at
-    and result == views.of_shelf(sku, shelf)
+  claim if succeeds {
+    state.shelves.differs_only_at((old state).shelves, sku)
+      and state.shelves.row(sku) is some(shelf)
+      and shelf.product == product
+      and shelf.count == before?.count
+      and shelf.restocked_at == before?.restocked_at
+      and shelf.line == before?.line
+      and result == views.of_shelf(sku, shelf)
+  }
 
   var shelf = state.shelves.get(sku) else Shelf { product }
+  if shelf.line is not none and product.pack_size != shelf.product.pack_size { fail on_trip() }
   shelf.product = product
   state.shelves.put(sku, shelf)
   views.of_shelf(sku, shelf)
@@ -65,9 +75,13 @@ fn put_product(edit state: State, sku: Sku, product: Product) -> ShelfView {
 
 fn remove(manager: Staff<Text>, request: Request, sku: Sku) -> Response {
   database.write(request, manager, (state, tx) => {
-    if not state.shelves.has(sku) { fail error.not_found() }
+    if error.found(state.shelves.get(sku)).line is not none { fail on_trip() }
     state.shelves.remove(sku)
     tx.log_after_commit("{sku} was removed by {tx.user_id}")
     http.empty(204)
   })
+}
+
+fn on_trip() -> error.Error {
+  error.conflict("Cases of this product are out on a trip.", code: "on_trip")
 }

@@ -63,13 +63,16 @@ pub fn Shelf.outdates(self, at: Moment) -> Bool {
   (@count is some(count) and at < count.at) or (@restocked_at is some(reported) and at < reported)
 }
 
-// Records that cases have been put out. Returns false if the pick is for fewer.
+// Records that cases have been put out, which takes the shelf off any trip. Returns false if fewer
+// are due.
 pub fn Shelf.restock(edit self, cases: Cases, now: Moment) -> Bool {
-  // A case or more is accepted exactly when the shelf has been counted and they fit.
+  // A case or more is accepted exactly when the shelf has been counted, they fit, and any trip
+  // that it's on took that many.
   claim if cases >= 1 {
     result
       == (old @count is some(before)
-        and before.on_shelf + cases * @product.pack_size <= @product.capacity)
+        and before.on_shelf + cases * @product.pack_size <= @product.capacity
+        and not (old @line is some(line) and cases > line.taken))
   }
 
   // Those cases aren't asked for again, and the rest still are.
@@ -89,12 +92,14 @@ pub fn Shelf.restock(edit self, cases: Cases, now: Moment) -> Bool {
   }
 
   claim @product == old @product
+  claim if result { @line is none }
   claim if not result { self == old self }
 
   var count = @count else return false
-  if cases > (@pick()?.cases else 0) { return false }
+  if cases > @cases_due() { return false }
   count.on_shelf += cases * @product.pack_size
   @count = count
   @restocked_at = max(now, @restocked_at else now)  // The server's clock may have been set back.
+  @line = none
   true
 }

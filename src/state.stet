@@ -99,6 +99,8 @@ pub fn State.skus_on(self, trip_id: Str) -> List<Text> {
   @shelves.all_with_key(it => it.on_trip, trip_id).keys()
 }
 
+pub fn State.line_count(self, trip_id: Str) -> Int { @shelves.count_by(it => it.on_trip, trip_id) }
+
 pub fn State.indexed_shelf(self, sku: Str) -> Shelf {
   @shelves.get(sku) else panic("an index only has the SKUs of stored shelves")
 }

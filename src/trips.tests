@@ -1,8 +1,8 @@
 import tasks
 import server/scenarios { Reply, TestClient, power_loss, start }
 import ./scenes {
-  hire, id_of, lines_in, listed, now, open_store, save_product, send_count, send_dated_count,
-  start_trip, with_server,
+  hire, id_of, lines_in, listed, now, open_store, put_out, save_product, send_count,
+  send_dated_count, start_trip, with_server,
 }
 
 type Shift { boss: TestClient, scanner: TestClient, ann: TestClient, bob: TestClient }
@@ -117,5 +117,49 @@ test "a trolley holds a whole number of cases, from 1 to 200" with scenarios {
     }
 
     expect listed(shift.ann, "/picks") == first_picks
+  })
+}
+
+test "only a trip's holder reports its shelves, and each report ends a line" with scenarios {
+  on_shift(shift => {
+    (ann, bob) = (shift.ann, shift.bob)
+    path = path_of(start_trip(ann, 7))
+    for cases in [1, 3] {
+      expect is_conflict(put_out(bob, "beans", cases), "on_trip")
+      expect is_conflict(put_out(shift.boss, "beans", cases), "on_trip")
+    }
+
+    expect is_conflict(put_out(ann, "beans", 3), "no_room")
+    beans = put_out(ann, "beans", 1)
+    expect beans.status() == 200
+    expect beans.int_at("count.on_shelf") == 17 and beans.json_at("trip_id") == "null"
+    expect listed(bob, "/picks") == "beans:1" and lines_in(ann.get(path)) == "soup:3/3 rice:2/2"
+
+    expect put_out(ann, "soup", 3).status() == 200 and put_out(ann, "rice", 2).status() == 200
+    expect ann.get("/trips").body == `{"trips":[]}` and ann.get(path).status() == 404
+    expect lines_in(start_trip(ann, 7)) == "beans:1/1"
+  })
+}
+
+test "a report can't be for more than was taken, or for more than now fits" with scenarios {
+  on_shift(shift => {
+    expect lines_in(start_trip(shift.ann, 5)) == "beans:2/2 soup:1/1 rice:2/2"
+    expect is_conflict(put_out(shift.ann, "soup", 2), "no_room")
+    _ = send_count(shift.scanner, "beans", 17)
+    expect is_conflict(put_out(shift.ann, "beans", 2), "no_room")
+    expect listed(shift.ann, "/picks") == ""
+  })
+}
+
+test "a product on a trip can't be removed or have its pack size changed" with scenarios {
+  on_shift(shift => {
+    trip = start_trip(shift.ann, 7, "A")
+    expect is_conflict(save_product(shift.boss, "beans", 60, 6, "A01"), "on_trip")
+    expect is_conflict(shift.boss.delete("/products/beans"), "on_trip")
+    expect shift.boss.get("/products/beans").int_at("capacity") == 30
+    expect shift.ann.get(path_of(trip)).body == trip.body
+
+    expect save_product(shift.boss, "rice", 20, 5).status() == 200
+    expect shift.boss.delete("/products/rice").status() == 204
   })
 }
