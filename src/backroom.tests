@@ -1,8 +1,8 @@
 import tasks
-import server/scenarios { OpenStream }
+import server/scenarios
 import ./scenes {
-  add_scanner, forget_password, hire, id_of, listed, open_store, put_out, save_product, send_count,
-  signed_in, use_code, with_server,
+  add_scanner, forget_password, hears_of_change, hire, id_of, listed, open_store, put_out,
+  save_product, send_count, signed_in, use_code, with_server,
 }
 
 test "the pick list has the shelves that a case fits on, in order of location" with scenarios {
@@ -98,10 +98,6 @@ test "a count that's sent again after the restock doesn't bring the pick back" w
     expect send_count(scanner, "beans", 5).status() == 200
     expect listed(store.boss, "/picks") == ""
   })
-}
-
-fn hears_of_change(screen: OpenStream) -> Bool {
-  screen.read_for(2s).map(event => event.header("event")) == ["changed"]
 }
 
 test "the screen hears of each change to a shelf, and of nothing else" with scenarios {

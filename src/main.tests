@@ -337,6 +337,7 @@ const requests: List<(Text, Text, Text)> = [
   ("GET", "/picks?from=$&limit=$", ""),
   ("POST", "/trips", `{"max_cases":1,"aisle":"$"}`),
   ("GET", "/trips/$", ""),
+  ("DELETE", "/trips/$", ""),
   ("POST", "/$", ""),
 ]
 

@@ -1,7 +1,7 @@
 // Steps for the tests that run the real server on a simulated network, disk and clock.
 import json
 import server/scenarios {
-  Reply, TestClient, anonymous, as_user, becomes_true, checkpoint, last_as_reply,
+  OpenStream, Reply, TestClient, anonymous, as_user, becomes_true, checkpoint, last_as_reply,
   mail_relay_address,
 }
 import ./main
@@ -116,6 +116,10 @@ pub fn lines_in(trip: Reply) -> Text {
   }
 
   lines.join(" ")
+}
+
+pub fn hears_of_change(screen: OpenStream) -> Bool {
+  screen.read_for(2s).map(event => event.header("event")) == ["changed"]
 }
 
 pub type Store { pub boss: TestClient, pub scanner: TestClient }

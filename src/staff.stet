@@ -81,4 +81,5 @@ fn open_invitations_from(manager_id: Str, state: State, tx: Tx) -> List<Text> {
 fn dismiss(edit state: State, edit tx: Tx, id: Str) {
   members.remove_account(edit tx, id, members.allowed_by_app(), database)
   state.invited_by.remove(id)
+  if state.trip_of(id) is some(trip_id) { state.cancel_trip(trip_id) }
 }

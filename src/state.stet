@@ -111,6 +111,15 @@ pub fn State.trip_of(self, staff_id: Str) -> Text? {
   id
 }
 
+// Ends a trip with nothing recorded.
+pub fn State.cancel_trip(edit self, id: Str) {
+  for sku in @skus_on(id) {
+    _ = @shelves.update(sku, shelf => { shelf.line = none })
+  }
+
+  @trips.remove(id)
+}
+
 // A gap is only left off the pick list while it's on a trip, and nobody is sent to a shelf that has
 // no room for a case.
 pub proof fn pick_list_is_exact(state: State, sku: Text) {

@@ -4,13 +4,14 @@ import json
 import server/http { Request, Response, SignedIn }
 import server/saved_state { Tx }
 import server/verbs { Verbs }
-import ./state { database, State, Trip }
+import ./state { database, manager_role, State, Trip }
 import ./views { TripView }
 
 pub fn add_routes(edit router: http.Router<Text>) {
   router.read("GET /trips", list)
   router.read("GET /trips/:id", show)
   router.write("POST /trips", open)
+  router.write("DELETE /trips/:id", cancel)
 }
 
 data TripList is json.Json { trips: List<TripView> }
@@ -59,4 +60,14 @@ fn open_trip(edit state: State, tx: Tx, id: Str, max_cases: TrolleySize, aisle: 
   trip = Trip { staff_id: tx.user_id, started_at: tx.now }
   state.trips.insert(id, trip)
   views.of_trip(id, trip, state)
+}
+
+fn cancel(caller: SignedIn<Text>, request: Request, id: Str) -> Response {
+  database.write(request, caller, (state, tx) => {
+    trip = error.found(state.trips.get(id))
+    if trip.staff_id != tx.user_id and tx.role < manager_role { fail error.forbidden() }
+    state.cancel_trip(id)
+    tx.log_after_commit("trip {id} was canceled by {tx.user_id}")
+    http.empty(204)
+  })
 }

@@ -1,8 +1,8 @@
 import tasks
-import server/scenarios { Reply, TestClient, power_loss, start }
+import server/scenarios { Reply, TestClient, day, move_clock, power_loss, start }
 import ./scenes {
-  hire, id_of, lines_in, listed, now, open_store, put_out, save_product, send_count,
-  send_dated_count, start_trip, with_server,
+  hears_of_change, hire, id_of, lines_in, listed, now, open_store, put_out, save_product,
+  send_count, send_dated_count, signed_in, start_trip, with_server,
 }
 
 type Shift { boss: TestClient, scanner: TestClient, ann: TestClient, bob: TestClient }
@@ -161,5 +161,47 @@ test "a product on a trip can't be removed or have its pack size changed" with s
 
     expect save_product(shift.boss, "rice", 20, 5).status() == 200
     expect shift.boss.delete("/products/rice").status() == 204
+  })
+}
+
+test "a trip's holder or a manager cancels it, and its picks come back" with scenarios {
+  is_by_holder = each(true, false)
+  on_shift(shift => {
+    path = path_of(start_trip(shift.ann, 5))
+    expect shift.bob.delete(path).status() == 403 and listed(shift.bob, "/picks") == ""
+
+    canceler = if is_by_holder { shift.ann } else { shift.boss }
+    expect canceler.delete(path).status() == 204
+    expect listed(shift.bob, "/picks") == first_picks
+    expect shift.ann.get(path).status() == 404
+    expect canceler.delete(path).status() == 404 and shift.bob.delete(path).status() == 404
+
+    expect send_dated_count(shift.scanner, "beans", 5, now() - 30m).status() == 200
+    expect start_trip(shift.ann, 5).status() == 201
+  })
+}
+
+test "removing someone from the staff cancels their trip, and nobody else's" with scenarios {
+  on_shift(shift => {
+    (anns, bobs) = (start_trip(shift.ann, 7, "A"), start_trip(shift.bob, 7))
+    screen = shift.bob.stream("/updates")
+    expect hears_of_change(screen)
+
+    expect shift.boss.delete("/staff/{id_of("ann")}").status() == 204
+    expect hears_of_change(screen)
+    expect shift.bob.get(path_of(anns)).status() == 404
+    expect listed(shift.bob, "/picks") == "beans:2 soup:3"
+    expect shift.bob.get(path_of(bobs)).body == bobs.body
+  })
+}
+
+test "a trip outlasts its holder's session, and never lapses" with scenarios {
+  on_shift(shift => {
+    trip = start_trip(shift.ann, 7)
+    expect shift.ann.post("/logout", "").status() == 204
+    move_clock(day * 400)
+    ann = signed_in("ann")
+    expect ann.get(path_of(trip)).body == trip.body
+    expect put_out(ann, "beans", 2).status() == 200
   })
 }
