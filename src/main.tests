@@ -7,11 +7,10 @@ import server/scenarios {
   wait,
 }
 import ./scenes {
-  Store, add_scanner, hire, id_of, invitation_for, listed, now, open_store, put_out, save_product,
-  scanner_with, send_count, send_dated_count, signed_in, start_trip, try_login, with_server,
+  Store, add_scanner, finish_trip, hire, id_of, invitation_for, keyed, listed, now, open_store,
+  put_out, save_product, scanner_with, send_count, send_dated_count, signed_in, start_trip,
+  try_login, with_server,
 }
-
-fn keyed(client: TestClient, key: Str) -> TestClient { client.with_header("idempotency-key", key) }
 
 test "whatever fails, an acknowledged count or restock is kept, and a retry isn't done twice"
     with scenarios {
@@ -289,6 +288,7 @@ fn set_up_team(name: Str) -> Customer {
     _ = send_count(scanner, sku, 0)
   }
 
+  expect finish_trip(worker, start_trip(worker, 1, name)).status() == 200
   expect start_trip(worker, 3, name).status() == 201
 
   leaver = hire(boss, "{name}-leaver")
@@ -338,6 +338,7 @@ const requests: List<(Text, Text, Text)> = [
   ("POST", "/trips", `{"max_cases":1,"aisle":"$"}`),
   ("GET", "/trips/$", ""),
   ("DELETE", "/trips/$", ""),
+  ("POST", "/trips/$/finish", `{}`),
   ("POST", "/$", ""),
 ]
 
@@ -375,6 +376,11 @@ test "the log says what each write was for" with scenarios {
     expect_logged("peas", () => save_product(store.boss, "peas", 30, 12))
     expect_logged("peas", () => send_count(store.scanner, "peas", 5))
     expect_logged("peas", () => put_out(ann, "peas", 1))
+    expect_logged(ann_id, () => start_trip(ann, 1))
+    canceled = ann.get("/trips").text_at("trips.0.id")
+    expect_logged(canceled, () => ann.delete("/trips/{canceled}"))
+    finished = start_trip(ann, 1)
+    expect_logged(finished.text_at("id"), () => finish_trip(ann, finished))
     expect_logged("peas", () => store.boss.delete("/products/peas"))
     expect_logged(ann_id, () => store.boss.delete("/staff/{ann_id}"))
     expect_logged(scanner_id, () => store.boss.delete("/scanners/{scanner_id}"))

@@ -25,6 +25,10 @@ pub fn signed_in(name: Str) -> TestClient {
   as_user(name).with_login(try_login(name, "{name} password"))
 }
 
+pub fn keyed(client: TestClient, key: Str) -> TestClient {
+  client.with_header("idempotency-key", key)
+}
+
 pub fn id_of(name: Str) -> Text { try_login(name, "{name} password").text_at("id") }
 
 pub fn address_of(name: Str) -> Text { json.object().put("email", "{name}@example.com").finish() }
@@ -105,6 +109,10 @@ pub fn start_trip(client: TestClient, max_cases: Int, aisle: Str? = none) -> Rep
   var body = json.object().put("max_cases", max_cases)
   if aisle is some(text) { body = body.put("aisle", text) }
   client.post("/trips", body.finish())
+}
+
+pub fn finish_trip(client: TestClient, trip: Reply) -> Reply {
+  client.post("/trips/{trip.text_at("id")}/finish", `{}`)
 }
 
 // A trip's lines, as in "beans:1/2", which is one case to put out, of two that were taken.

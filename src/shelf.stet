@@ -103,3 +103,10 @@ pub fn Shelf.restock(edit self, cases: Cases, now: Moment) -> Bool {
   @line = none
   true
 }
+
+// Takes the shelf off its trip, with the cases that are due recorded as put out.
+pub fn Shelf.finish_line(edit self, now: Moment) {
+  cases = @cases_due()
+  if cases > 0 and not @restock(cases, now) { panic("the cases that are due always fit") }
+  @line = none
+}

@@ -11,6 +11,7 @@ pub fn add_routes(edit router: http.Router<Text>) {
   router.read("GET /trips", list)
   router.read("GET /trips/:id", show)
   router.write("POST /trips", open)
+  router.write("POST /trips/:id/finish", finish)
   router.write("DELETE /trips/:id", cancel)
 }
 
@@ -60,6 +61,29 @@ fn open_trip(edit state: State, tx: Tx, id: Str, max_cases: TrolleySize, aisle: 
   trip = Trip { staff_id: tx.user_id, started_at: tx.now }
   state.trips.insert(id, trip)
   views.of_trip(id, trip, state)
+}
+
+data Ending is json.Json {}
+
+fn finish(caller: SignedIn<Text>, request: Request, id: Str, _ending: Ending) -> Response {
+  database.write(request, caller, (state, tx) => {
+    finished = save_finish(edit state, tx, id)
+    tx.log_after_commit("trip {id} was finished by {tx.user_id}")
+    http.json_of(200, finished)
+  })
+}
+
+fn save_finish(edit state: State, tx: Tx, id: Str) -> TripView {
+  trip = error.found(state.trips.get(id))
+  if trip.staff_id != tx.user_id { fail error.forbidden() }
+
+  finished = views.of_trip(id, trip, state)
+  for sku in state.skus_on(id) {
+    _ = state.shelves.update(sku, shelf => shelf.finish_line(tx.now))
+  }
+
+  state.trips.remove(id)
+  finished
 }
 
 fn cancel(caller: SignedIn<Text>, request: Request, id: Str) -> Response {

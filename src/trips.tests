@@ -1,8 +1,9 @@
+import arrays
 import tasks
 import server/scenarios { Reply, TestClient, day, move_clock, power_loss, start }
 import ./scenes {
-  hears_of_change, hire, id_of, lines_in, listed, now, open_store, put_out, save_product,
-  send_count, send_dated_count, signed_in, start_trip, with_server,
+  finish_trip, hears_of_change, hire, id_of, keyed, lines_in, listed, now, open_store, put_out,
+  save_product, send_count, send_dated_count, signed_in, start_trip, with_server,
 }
 
 type Shift { boss: TestClient, scanner: TestClient, ann: TestClient, bob: TestClient }
@@ -32,6 +33,14 @@ fn is_conflict(reply: Reply, code: Str) -> Bool {
 }
 
 fn path_of(trip: Reply) -> Text { "/trips/{trip.text_at("id")}" }
+
+// What's recorded as being on the shelves of beans, soup and rice.
+fn Shift.levels(self) -> [Int; 3] {
+  arrays.map(
+    ["beans", "soup", "rice"],
+    sku => @boss.get("/products/{sku}").int_at("count.on_shelf"),
+  )
+}
 
 test "a trip takes empty shelves first, and nobody else can fetch its picks" with scenarios {
   on_shift(shift => {
@@ -203,5 +212,113 @@ test "a trip outlasts its holder's session, and never lapses" with scenarios {
     ann = signed_in("ann")
     expect ann.get(path_of(trip)).body == trip.body
     expect put_out(ann, "beans", 2).status() == 200
+  })
+}
+
+test "a finish records every line once, however often it's sent" with scenarios {
+  on_shift(shift => {
+    trip = start_trip(keyed(shift.ann, "start"), 5)
+    expect start_trip(keyed(shift.ann, "start"), 5).body == trip.body
+    power_loss()
+    start([])
+
+    finished = finish_trip(keyed(shift.ann, "finish"), trip)
+    expect finished.status() == 200 and finished.body == trip.body
+    expect shift.levels() == [29, 9, 20] and listed(shift.bob, "/picks") == "soup:2"
+
+    repeated = finish_trip(keyed(shift.ann, "finish"), trip)
+    expect repeated.status() == 200 and repeated.body == finished.body
+    expect finish_trip(shift.ann, trip).status() == 404
+    expect start_trip(keyed(shift.ann, "start"), 5).body == trip.body
+    expect shift.levels() == [29, 9, 20] and listed(shift.bob, "/picks") == "soup:2"
+    expect shift.bob.get("/trips").int_at("trips.size") == 0
+  })
+}
+
+test "a finish outdates earlier counts of its own shelves, and of no others" with scenarios {
+  on_shift(shift => {
+    anns = start_trip(shift.ann, 3, "A")
+    bobs = start_trip(shift.bob, 10)
+    expect finish_trip(shift.ann, anns).status() == 200
+    expect is_conflict(send_dated_count(shift.scanner, "beans", 5, now() - 30m), "stale_count")
+    expect send_dated_count(shift.scanner, "rice", 0, now() - 30m).status() == 200
+    expect shift.bob.get(path_of(bobs)).body == bobs.body
+  })
+}
+
+test "a finish records only what still fits, and a line of no cases isn't a restock"
+    with scenarios {
+  on_shift(shift => {
+    trip = start_trip(shift.ann, 7)
+    _ = send_count(shift.scanner, "beans", 17)
+    _ = send_dated_count(shift.scanner, "soup", 25, now() - 40m)
+    _ = save_product(shift.boss, "rice", 50, 10, "B01")
+    expect lines_in(finish_trip(shift.ann, trip)) == "beans:1/2 soup:0/3 rice:2/2"
+    expect shift.levels() == [29, 25, 20] and listed(shift.ann, "/picks") == "rice:3"
+
+    soup = send_dated_count(shift.scanner, "soup", 3, now() - 30m)
+    expect soup.status() == 200 and soup.json_at("trip_id") == "null"
+  })
+}
+
+test "a finish leaves out a line that was reported, even if it's on another trip now"
+    with scenarios {
+  on_shift(shift => {
+    anns = start_trip(shift.ann, 7)
+    _ = put_out(shift.ann, "beans", 1)
+    bobs = start_trip(shift.bob, 7)
+    expect lines_in(finish_trip(shift.ann, anns)) == "soup:3/3 rice:2/2"
+    expect shift.levels() == [17, 21, 20]
+    expect lines_in(shift.bob.get(path_of(bobs))) == "beans:1/1"
+  })
+}
+
+test "only its holder finishes a trip" with scenarios {
+  on_shift(shift => {
+    trip = start_trip(shift.ann, 7)
+    for other in [shift.bob, shift.boss] { expect finish_trip(other, trip).status() == 403 }
+    expect shift.ann.get(path_of(trip)).body == trip.body and shift.levels() == [5, 3, 0]
+    expect shift.ann.post("/trips/unknown/finish", `{}`).status() == 404
+  })
+}
+
+test "a scanner's key opens none of the routes for trips" with scenarios {
+  on_shift(shift => {
+    (trip, scanner) = (start_trip(shift.ann, 1), shift.scanner)
+    for reply in [
+      start_trip(scanner, 7),
+      scanner.get("/trips"),
+      scanner.get(path_of(trip)),
+      finish_trip(scanner, trip),
+      scanner.delete(path_of(trip)),
+    ] {
+      expect reply.status() == 401
+    }
+  })
+}
+
+test "the screen hears when a trip starts, changes or ends, and not of a refusal" with scenarios {
+  on_shift(shift => {
+    screen = shift.bob.stream("/updates")
+    expect hears_of_change(screen)
+    canceled = start_trip(shift.ann, 7)
+    expect hears_of_change(screen)
+    _ = shift.ann.delete(path_of(canceled))
+    expect hears_of_change(screen)
+
+    trip = start_trip(shift.ann, 7)
+    expect hears_of_change(screen)
+    _ = put_out(shift.ann, "beans", 2)
+    expect hears_of_change(screen)
+    expect start_trip(shift.bob, 7).status() == 409 and finish_trip(shift.bob, trip).status() == 403
+    expect screen.read_for(2s).is_empty()
+
+    for sku in ["soup", "rice"] {
+      _ = send_count(shift.scanner, sku, 20)
+      expect hears_of_change(screen)
+    }
+
+    expect lines_in(finish_trip(shift.ann, trip)) == "soup:0/3 rice:0/2"
+    expect hears_of_change(screen)
   })
 }
