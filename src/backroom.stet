@@ -73,6 +73,7 @@ fn save_restock(edit state: State, tx: Tx, sku: Sku, cases: SomeCases) -> ShelfV
       and shelf.count is some(count)
       and count.on_shelf == earlier.on_shelf + cases * was.product.pack_size
       and shelf.line is none
+      and not shelf.no_stock
       and result == views.of_shelf(sku, shelf)
   }
 

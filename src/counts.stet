@@ -45,6 +45,7 @@ fn save_count(edit state: State, tx: Tx, sku: Sku, units: Units, at: Moment?) ->
       and shelf.product == before?.product
       and shelf.restocked_at == before?.restocked_at
       and shelf.line == before?.line
+      and not shelf.no_stock
       and shelf.count?.at == (if at is some(made) and made <= tx.now { made } else { tx.now })
       and shelf.count?.units == units
       and shelf.count?.on_shelf == units
@@ -59,6 +60,7 @@ fn save_count(edit state: State, tx: Tx, sku: Sku, units: Units, at: Moment?) ->
 
   // A time in the future would block the counts that follow.
   shelf.count = Count(units, min(at else tx.now, tx.now), scanner_id)
+  shelf.no_stock = false
   state.shelves.put(sku, shelf)
   views.of_shelf(sku, shelf)
 }

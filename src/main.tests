@@ -288,7 +288,7 @@ fn set_up_team(name: Str) -> Customer {
     _ = send_count(scanner, sku, 0)
   }
 
-  expect finish_trip(worker, start_trip(worker, 1, name)).status() == 200
+  expect finish_trip(worker, start_trip(worker, 1, name), ["{name}-rice"]).status() == 200
   expect start_trip(worker, 3, name).status() == 201
 
   leaver = hire(boss, "{name}-leaver")
@@ -339,6 +339,7 @@ const requests: List<(Text, Text, Text)> = [
   ("GET", "/trips/$", ""),
   ("DELETE", "/trips/$", ""),
   ("POST", "/trips/$/finish", `{}`),
+  ("POST", "/trips/unknown/finish", `{"no_stock":["$"]}`),
   ("POST", "/$", ""),
 ]
 

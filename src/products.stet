@@ -63,6 +63,7 @@ fn put_product(edit state: State, sku: Sku, product: Product) -> ShelfView {
       and shelf.count == before?.count
       and shelf.restocked_at == before?.restocked_at
       and shelf.line == before?.line
+      and shelf.no_stock == (before?.no_stock else false)
       and result == views.of_shelf(sku, shelf)
   }
 

@@ -111,8 +111,10 @@ pub fn start_trip(client: TestClient, max_cases: Int, aisle: Str? = none) -> Rep
   client.post("/trips", body.finish())
 }
 
-pub fn finish_trip(client: TestClient, trip: Reply) -> Reply {
-  client.post("/trips/{trip.text_at("id")}/finish", `{}`)
+pub fn finish_trip(client: TestClient, trip: Reply, no_stock: List<Text> = []) -> Reply {
+  var body = json.object()
+  if not no_stock.is_empty() { body = body.put("no_stock", no_stock) }
+  client.post("/trips/{trip.text_at("id")}/finish", body.finish())
 }
 
 // A trip's lines, as in "beans:1/2", which is one case to put out, of two that were taken.

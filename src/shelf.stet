@@ -30,6 +30,7 @@ pub data Shelf {
   count: Count? = none,
   restocked_at: Moment? = none,
   line: Line? = none,
+  no_stock: Bool = false,  // A trip found none in the backroom, since its last count or restock.
 }
 
 // A shelf that has never been counted has no pick.
@@ -92,7 +93,7 @@ pub fn Shelf.restock(edit self, cases: Cases, now: Moment) -> Bool {
   }
 
   claim @product == old @product
-  claim if result { @line is none }
+  claim if result { @line is none and not @no_stock }
   claim if not result { self == old self }
 
   var count = @count else return false
@@ -101,12 +102,15 @@ pub fn Shelf.restock(edit self, cases: Cases, now: Moment) -> Bool {
   @count = count
   @restocked_at = max(now, @restocked_at else now)  // The server's clock may have been set back.
   @line = none
+  @no_stock = false
   true
 }
 
-// Takes the shelf off its trip, with the cases that are due recorded as put out.
-pub fn Shelf.finish_line(edit self, now: Moment) {
-  cases = @cases_due()
+// Takes the shelf off its trip, with the cases that are due recorded as put out, unless the
+// backroom had none.
+pub fn Shelf.finish_line(edit self, no_stock: Bool, now: Moment) {
+  cases = if no_stock { 0 } else { @cases_due() }
   if cases > 0 and not @restock(cases, now) { panic("the cases that are due always fit") }
   @line = none
+  @no_stock = no_stock
 }

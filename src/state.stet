@@ -55,6 +55,7 @@ pub ShelfIndexes is store.Indexes<Text, Shelf> {
     if pick.is_flagged { @flagged.add(location) }
     if pick.cases == 0 or shelf.line is not none { return }
     @to_pick.add(location)
+    if shelf.no_stock { return }
     if shelf.count?.on_shelf == 0 {
       @to_load_first.add(location)
     } else {

@@ -63,23 +63,32 @@ fn open_trip(edit state: State, tx: Tx, id: Str, max_cases: TrolleySize, aisle: 
   views.of_trip(id, trip, state)
 }
 
-data Ending is json.Json {}
+// `no_stock` lists the SKUs that the backroom didn't have.
+data Ending is json.Json { no_stock: List<Text>? }
 
-fn finish(caller: SignedIn<Text>, request: Request, id: Str, _ending: Ending) -> Response {
+fn finish(caller: SignedIn<Text>, request: Request, id: Str, ending: Ending) -> Response {
+  no_stock = Set.of(ending.no_stock else [])
   database.write(request, caller, (state, tx) => {
-    finished = save_finish(edit state, tx, id)
+    finished = save_finish(edit state, tx, id, no_stock)
     tx.log_after_commit("trip {id} was finished by {tx.user_id}")
     http.json_of(200, finished)
   })
 }
 
-fn save_finish(edit state: State, tx: Tx, id: Str) -> TripView {
+fn save_finish(edit state: State, tx: Tx, id: Str, no_stock: Set<Text>) -> TripView {
   trip = error.found(state.trips.get(id))
   if trip.staff_id != tx.user_id { fail error.forbidden() }
+  if no_stock.any(sku => state.shelves.get(sku)?.line?.trip_id != id) {
+    fail error.bad_request("A SKU in no_stock isn't on this trip.")
+  }
 
-  finished = views.of_trip(id, trip, state)
+  var finished = views.of_trip(id, trip, state)
+  for edit line in finished.lines {
+    if no_stock.has(line.sku) { line.cases = 0 }
+  }
+
   for sku in state.skus_on(id) {
-    _ = state.shelves.update(sku, shelf => shelf.finish_line(tx.now))
+    _ = state.shelves.update(sku, shelf => shelf.finish_line(no_stock.has(sku), tx.now))
   }
 
   state.trips.remove(id)

@@ -322,3 +322,66 @@ test "the screen hears when a trip starts, changes or ends, and not of a refusal
     expect hears_of_change(screen)
   })
 }
+
+fn Shift.marked(self) -> List<Str> {
+  ["beans", "soup", "rice"].filter(
+    sku => @boss.get("/products/{sku}").json_at("no_stock") != "false"
+  )
+}
+
+test "trips pass over what the backroom didn't have, until it's counted again" with scenarios {
+  on_shift(shift => {
+    (ann, bob) = (shift.ann, shift.bob)
+    trip = start_trip(ann, 7)
+    expect finish_trip(ann, trip, ["rice", "milk"]).status() == 400
+    expect ann.get(path_of(trip)).body == trip.body
+    expect shift.levels() == [5, 3, 0] and shift.marked().is_empty()
+
+    finished = finish_trip(ann, trip, ["rice"])
+    expect finished.status() == 200 and lines_in(finished) == "beans:2/2 soup:3/3 rice:0/2"
+    power_loss()
+    start([])
+    expect shift.levels() == [29, 21, 0] and shift.marked() == ["rice"]
+    expect listed(bob, "/picks") == "rice:2"
+    expect bob.get("/picks").json_at("items.0.no_stock") == "true"
+    expect is_conflict(start_trip(bob, 7), "nothing_to_pick")
+
+    expect send_count(shift.scanner, "rice", 0).json_at("no_stock") == "false"
+    expect lines_in(start_trip(bob, 7)) == "rice:2/2"
+  })
+}
+
+test "only an accepted count or restock clears a no_stock mark" with scenarios {
+  on_shift(shift => {
+    counted_at = now() - 40m
+    _ = send_dated_count(shift.scanner, "soup", 3, counted_at)
+    _ = finish_trip(shift.ann, start_trip(shift.ann, 7), ["beans", "soup", "rice", "soup"])
+    expect save_product(shift.boss, "rice", 40, 5, "B02").status() == 200
+    expect is_conflict(put_out(shift.bob, "beans", 3), "no_room")
+    expect is_conflict(send_dated_count(shift.scanner, "soup", 3, now() - 2h), "stale_count")
+    expect shift.marked() == ["beans", "soup", "rice"]
+
+    expect put_out(shift.bob, "beans", 1).status() == 200
+    screen = shift.bob.stream("/updates")
+    expect hears_of_change(screen)
+    expect send_dated_count(shift.scanner, "soup", 3, counted_at).status() == 200
+    expect hears_of_change(screen) and shift.marked() == ["rice"]
+    expect lines_in(start_trip(shift.bob, 7)) == "beans:1/1 soup:3/3"
+  })
+}
+
+test "no_stock can only name what's still on the caller's own trip" with scenarios {
+  on_shift(shift => {
+    (anns, bobs) = (start_trip(shift.ann, 7, "A"), start_trip(shift.bob, 7))
+    _ = put_out(shift.ann, "beans", 1)
+    for sku in ["beans", "rice", "Soup", "", "s".repeat(60_000)] {
+      expect finish_trip(shift.ann, anns, [sku]).status() == 400
+    }
+
+    expect finish_trip(shift.ann, bobs, ["milk"]).status() == 403
+    expect shift.ann.post("{path_of(anns)}/finish", `{"no_stock":"soup"}`).status() == 400
+    expect shift.ann.post("{path_of(anns)}/finish", `{"no_stock":[]}`).status() == 200
+    expect shift.bob.post("{path_of(bobs)}/finish", `{"no_stock":null}`).status() == 200
+    expect shift.levels() == [17, 21, 20] and shift.marked().is_empty()
+  })
+}

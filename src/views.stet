@@ -30,6 +30,7 @@ pub data ShelfView {
   count: CountView?,
   pick: PickView?,
   trip_id: Text?,
+  no_stock: Bool,
 }
 
 pub ShelfView is json.Json { writes_null = true }
@@ -44,7 +45,7 @@ pub fn of_shelf(sku: Str, shelf: Shelf) -> ShelfView {
     and result.count?.on_shelf == shelf.count?.on_shelf
   claim result.count?.at == shelf.count?.at and result.count?.scanner_id == shelf.count?.scanner_id
   claim (result.pick is none) == (shelf.count is none)
-  claim result.trip_id == shelf.line?.trip_id
+  claim result.trip_id == shelf.line?.trip_id and result.no_stock == shelf.no_stock
 
   // The spec's rules hold of the numbers that staff read, whatever has been put out since the
   // count.
@@ -79,6 +80,7 @@ pub fn of_shelf(sku: Str, shelf: Shelf) -> ShelfView {
       is_flagged: pick.is_flagged,
     }),
     trip_id: shelf.line?.trip_id,
+    no_stock: shelf.no_stock,
   }
 }
 
