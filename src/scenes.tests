@@ -118,11 +118,11 @@ pub fn finish_trip(client: TestClient, trip: Reply, no_stock: List<Text> = []) -
 }
 
 // A trip's lines, as in "beans:1/2", which is one case to put out, of two that were taken.
-pub fn lines_in(trip: Reply) -> Text {
+pub fn lines_in(trip: Reply, path: Str = "lines") -> Text {
   var lines = List<Text>()
-  for i in 0..trip.int_at("lines.size") {
-    (cases, taken) = (trip.int_at("lines.{i}.cases"), trip.int_at("lines.{i}.taken"))
-    lines.push("{trip.text_at("lines.{i}.sku")}:{cases}/{taken}")
+  for i in 0..trip.int_at("{path}.size") {
+    (cases, taken) = (trip.int_at("{path}.{i}.cases"), trip.int_at("{path}.{i}.taken"))
+    lines.push("{trip.text_at("{path}.{i}.sku")}:{cases}/{taken}")
   }
 
   lines.join(" ")
