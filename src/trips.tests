@@ -1,6 +1,6 @@
 import arrays
 import tasks
-import server/scenarios { Reply, TestClient, day, move_clock, power_loss, start }
+import server/scenarios { Reply, TestClient, day, move_clock, power_loss, start, wait }
 import ./scenes {
   finish_trip, hears_of_change, hire, id_of, keyed, lines_in, listed, now, open_store, put_out,
   save_product, send_count, send_dated_count, signed_in, start_trip, with_server,
@@ -383,5 +383,110 @@ test "no_stock can only name what's still on the caller's own trip" with scenari
     expect shift.ann.post("{path_of(anns)}/finish", `{"no_stock":[]}`).status() == 200
     expect shift.bob.post("{path_of(bobs)}/finish", `{"no_stock":null}`).status() == 200
     expect shift.levels() == [17, 21, 20] and shift.marked().is_empty()
+  })
+}
+
+test "whatever fails, a finish is saved whole or not at all, and never twice" with scenarios {
+  on_shift(shift => {
+    trip = start_trip(shift.ann, 5)
+    ann = keyed(shift.ann, "finish")
+    finished = simulate(() => finish_trip(ann, trip, ["soup"]))
+    power_loss()
+    start([])
+
+    if shift.bob.get(path_of(trip)).status() == 200 {
+      expect finished.end is not :status(200)
+      expect shift.levels() == [5, 3, 0] and shift.marked().is_empty()
+      expect shift.bob.get(path_of(trip)).body == trip.body
+    } else {
+      expect shift.levels() == [29, 3, 20] and shift.marked() == ["soup"]
+    }
+
+    expect lines_in(finish_trip(ann, trip, ["soup"])) == "beans:2/2 soup:0/1 rice:2/2"
+    expect shift.levels() == [29, 3, 20] and listed(shift.bob, "/picks") == "soup:3"
+  })
+}
+
+test "whatever fails, a start takes all of its picks or none, and a retry finds it" with scenarios {
+  on_shift(shift => {
+    ann = keyed(shift.ann, "start")
+    started = simulate(() => start_trip(ann, 5))
+    power_loss()
+    start([])
+
+    is_open = shift.bob.get("/trips").int_at("trips.size") == 1
+    expect listed(shift.bob, "/picks") == if is_open { "" } else { first_picks }
+    expect is_open or started.end is not :status(201)
+    expect lines_in(start_trip(ann, 5)) == "beans:2/2 soup:1/1 rice:2/2"
+  })
+}
+
+test "of two finishes and a cancel that race, just one ends the trip" with scenarios {
+  on_shift(shift => {
+    // Soup has room for three cases, so it would show if the one that's taken were added twice.
+    trip = start_trip(shift.ann, 1, "A02")
+    (first, second, canceled) = simulate(
+      only: [],
+      () => tasks.all(
+        () => finish_trip(shift.ann, trip),
+        () => finish_trip(shift.ann, trip),
+        () => shift.boss.delete(path_of(trip)),
+      ),
+    )
+
+    statuses = [first.status(), second.status(), canceled.status()].sorted()
+    expect statuses == [200, 404, 404] or statuses == [204, 404, 404]
+    expect shift.levels() == [5, if canceled.status() == 204 { 3 } else { 9 }, 0]
+  })
+}
+
+test "a line that's reported as its trip is finished is recorded once" with scenarios {
+  on_shift(shift => {
+    trip = start_trip(shift.ann, 7)
+    (finished, reported) = simulate(
+      only: [],
+      () => tasks.all(() => finish_trip(shift.ann, trip), () => put_out(shift.ann, "beans", 2)),
+    )
+
+    expect finished.status() == 200 and shift.levels() == [29, 21, 20]
+    expect lines_in(finished).contains("beans") == is_conflict(reported, "no_room")
+  })
+}
+
+test "someone who starts twice at once gets one trip" with scenarios {
+  on_shift(shift => {
+    replies = simulate(only: [], () => tasks.map_index(2, _ => start_trip(shift.ann, 2)))
+    expect replies.count(reply => reply.status() == 201) == 1
+    expect replies.count(reply => is_conflict(reply, "trip_open")) == 1
+    expect listed(shift.bob, "/picks") == "beans:2 soup:3"
+  })
+}
+
+test "whatever fails, someone who is removed as they start keeps no picks" with scenarios {
+  on_shift(shift => {
+    ann_id = id_of("ann")
+    _ = simulate(
+      () => tasks.all(() => start_trip(shift.ann, 7), () => shift.boss.delete("/staff/{ann_id}"))
+    )
+
+    if not shift.boss.get("/staff").contains(ann_id) {
+      expect listed(shift.bob, "/picks") == first_picks
+      expect shift.bob.get("/trips").int_at("trips.size") == 0
+    }
+  })
+}
+
+test "a start that's on its way when its sender is removed takes nothing" with scenarios {
+  on_shift(shift => {
+    ann_id = id_of("ann")
+    (started, _) = tasks.all(
+      () => start_trip(shift.ann.with_slow_body(1s), 7),
+      () => {
+        wait(100ms)
+        expect shift.boss.delete("/staff/{ann_id}").status() == 204
+      },
+    )
+
+    expect started.status() == 401 and listed(shift.bob, "/picks") == first_picks
   })
 }
