@@ -1,5 +1,6 @@
 // Runs the built server at a supermarket's size: every product is saved and counted, the server is
-// killed, and the whole pick list is read back. Names and locations are as long as they may be.
+// killed, and the whole pick list is read back and put out by trips. Names and locations are as
+// long as they may be.
 import exec
 import json { Json }
 import settings
@@ -7,6 +8,7 @@ import tasks
 import web
 
 const product_count = 50_000
+const trolley_size = 200
 const password = "a long password"
 
 data Session is Json { token: Text }
@@ -14,10 +16,14 @@ data Scanner is Json { key: Text }
 data Pick is Json { cases: Int }
 data Shelf is Json { sku: Text, pick: Pick }
 data Page is Json { items: List<Shelf>, next: Text? }
+data Line is Json { sku: Text, cases: Int }
+data Trip is Json { id: Text, lines: List<Line> }
 
 fn capacity_of(product: Int) -> Int { 10 + product % 53 }
 fn pack_size_of(product: Int) -> Int { 1 + product % 12 }
 fn units_of(product: Int) -> Int { product % 41 }
+
+fn product_of(sku: Str) -> Int { sku.to_int() else panic("each SKU is a number") }
 
 // Starts the server, and waits until it says that it's ready.
 fn start() -> exec.Child {
@@ -54,9 +60,7 @@ fn read_picks(boss: web.Client) -> List<(Int, Int)> {
   var picks = List<(Int, Int)>(), from = ""
   loop {
     page = boss.get_json<Page>("/picks?limit=1000&from={from}")
-    for shelf in page.items {
-      picks.push((shelf.sku.to_int() else panic("each SKU is a number"), shelf.pick.cases))
-    }
+    for shelf in page.items { picks.push((product_of(shelf.sku), shelf.pick.cases)) }
 
     from = page.next else return picks
   }
@@ -70,6 +74,44 @@ fn expected_picks() -> List<(Int, Int)> {
   }
 
   picks
+}
+
+fn start_trip(boss: web.Client) -> Trip {
+  boss.post_json<Trip>("/trips", json.object().put("max_cases", trolley_size).finish())
+}
+
+fn finish_trip(boss: web.Client, trip: Trip, no_stock: List<Text>) -> Trip {
+  boss.post_json<Trip>("/trips/{trip.id}/finish", json.object().put("no_stock", no_stock).finish())
+}
+
+// Every trolley but the last is full, and between them they bring out just the picks.
+fn put_everything_out(boss: web.Client) {
+  var put_out = Map<Int, Int>()
+  for _ in 0..expected_picks().sum(((_, cases)) => cases).ceil_div(trolley_size) {
+    for line in finish_trip(boss, start_trip(boss), []).lines {
+      put_out.get_or_insert(product_of(line.sku), 0) += line.cases
+    }
+  }
+
+  if put_out != Map.of_pairs(expected_picks()) { panic("the trips brought out the wrong cases") }
+  if not read_picks(boss).is_empty() { panic("a pick is left over") }
+}
+
+// The longest trip has a line for each case, and the longest finish has no stock of any.
+fn take_longest_trip(boss: web.Client, scanner: web.Client) {
+  products = List
+    .filled_by(product_count, product => product)
+    .filter(product => capacity_of(product) >= pack_size_of(product))
+    .first_items(trolley_size)
+  for product in products {
+    count = json.object().put("units", capacity_of(product) - pack_size_of(product))
+    _ = scanner.post_json<Shelf>("/products/{product.zero_pad(64)}/counts", count.finish())
+  }
+
+  trip = start_trip(boss)
+  if trip.lines.size != trolley_size { panic("the longest trip is too short") }
+  _ = finish_trip(boss, trip, trip.lines.map(line => line.sku))
+  if read_picks(boss) != products.map(product => (product, 1)) { panic("a pick was lost") }
 }
 
 fn main() {
@@ -90,5 +132,7 @@ fn main() {
   _ = exec.stop(server, :kill, 0s)
   server = start()
   if read_picks(boss) != expected_picks() { panic("the pick list is wrong") }
+  put_everything_out(boss)
+  take_longest_trip(boss, scanner)
   if exec.stop(server, :term, 10s) is not :exited(0) { panic("the server didn't stop cleanly") }
 }
