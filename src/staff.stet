@@ -59,8 +59,15 @@ fn remove(manager: Staff<Text>, request: Request, id: Str) -> Response {
 
     // A manager's open invitations go with them, since one could be to an address of their own.
     leaver = error.found(tx.members.get(id))
+    spec before = state
     if leaver.role >= manager_role {
-      for invitee in open_invitations_from(id, state, tx) { dismiss(edit state, edit tx, invitee) }
+      for invitee in open_invitations_from(id, state, tx) {
+        invariant state.revision == before.revision
+        invariant state.shelves.has_same_origin(before.shelves)
+          and state.trips.has_same_origin(before.trips)
+
+        dismiss(edit state, edit tx, invitee)
+      }
     }
 
     dismiss(edit state, edit tx, id)
@@ -79,6 +86,11 @@ fn open_invitations_from(manager_id: Str, state: State, tx: Tx) -> List<Text> {
 
 // Managers leave too, and `members.as_staff` wouldn't let one remove another.
 fn dismiss(edit state: State, edit tx: Tx, id: Str) {
+  // No pick is left waiting for someone who has gone.
+  claim if succeeds {
+    every trip_id: Text { state.trips.row(trip_id)?.staff_id != id }
+  }
+
   members.remove_account(edit tx, id, members.allowed_by_app(), database)
   state.invited_by.remove(id)
   if state.trip_of(id) is some(trip_id) { state.cancel_trip(trip_id) }

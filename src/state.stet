@@ -49,6 +49,10 @@ pub ShelfIndexes is store.Indexes<Text, Shelf> {
         == ((old @flagged).has(key) or key == shelf.product.location and is_over_capacity(shelf))
     }
 
+    claim every key: Text {
+      @on_trip.has(key) == ((old @on_trip).has(key) or key == shelf.line?.trip_id)
+    }
+
     if shelf.line is some(line) { @on_trip.add(line.trip_id) }
     pick = shelf.pick() else return
     location = shelf.product.location
@@ -75,7 +79,7 @@ pub TripIndexes is store.Indexes<Text, Trip> {
 pub type State {
   pub shelves: store.Table<Text, Shelf, store.InMemory, ShelfIndexes> = store.Table(),  // by SKU
   pub trips: store.Table<Text, Trip, store.InMemory, TripIndexes> = store.Table(),  // by id
-  pub readonly revision: Int = 0,  // It goes up with each change to a shelf.
+  pub readonly revision: Int = 0,  // It goes up with each change to a shelf or a trip.
 
   // Under a member's id, the id of the manager who last invited them.
   pub invited_by: store.Table<Text, Text> = store.Table(),
@@ -97,6 +101,14 @@ pub fn State.next_to_load(self, aisle: Str, limit: Int) -> List<Text> {
 
 // The SKUs of a trip's shelves, in order.
 pub fn State.skus_on(self, trip_id: Str) -> List<Text> {
+  claim every sku: Text {
+    result.has(sku) == (@shelves.row(sku)?.line?.trip_id == trip_id)
+  }
+
+  claim every i in 0..result.size {
+    every j in 0..i { result[j] != result[i] }
+  }
+
   @shelves.all_with_key(it => it.on_trip, trip_id).keys()
 }
 
@@ -108,13 +120,39 @@ pub fn State.indexed_shelf(self, sku: Str) -> Shelf {
 
 // The id of this person's open trip.
 pub fn State.trip_of(self, staff_id: Str) -> Text? {
+  claim every id: Text { (result == id) == (@trips.row(id)?.staff_id == staff_id) }
+
   (id, _) = try @trips.find(it => it.holder, staff_id)
   id
 }
 
 // Ends a trip with nothing recorded.
 pub fn State.cancel_trip(edit self, id: Str) {
-  for sku in @skus_on(id) {
+  claim @trips.row(id) is none and @trips.differs_only_at(old @trips, id)
+  claim @shelves.has_same_origin(old @shelves)
+
+  // Its shelves come off it, and nothing else about any shelf changes.
+  claim every sku: Text {
+    @shelves.row(sku)
+      == if (old @shelves).row(sku) is some(was) and was.line?.trip_id == id {
+        some(Shelf { ..was, line: none })
+      } else {
+        (old @shelves).row(sku)
+      }
+  }
+
+  skus = @skus_on(id)
+  for done, sku in skus {
+    invariant @shelves.has_same_origin(old @shelves)
+    invariant every key: Text {
+      @shelves.row(key)
+        == if (old @shelves).row(key) is some(was) and skus[..done].has(key) {
+          some(Shelf { ..was, line: none })
+        } else {
+          (old @shelves).row(key)
+        }
+    }
+
     _ = @shelves.update(sku, shelf => { shelf.line = none })
   }
 
@@ -141,12 +179,13 @@ pub State is saved_state.Stored {
 
   fn add_to_change(before: State, edit after: State, edit _tx: Tx) {
     is_unchanged = after.shelves.all_changes(before.shelves, (_, was, now) => was == now)
+      and after.trips.all_changes(before.trips, (_, was, now) => was == now)
     if not is_unchanged { after.revision += 1 }
   }
 
   fn rules(before: State, after: State, edit tx: Tx) {
     // A new table won't compile until it's listed here.
-    State { shelves, trips: _, revision, invited_by: _ } = after
+    State { shelves, trips, revision, invited_by: _ } = after
 
     same_products =
       shelves.all_changes(before.shelves, (_, was, now) => was?.product == now?.product)
@@ -155,6 +194,10 @@ pub State is saved_state.Stored {
     is_announced = shelves.all_changes(before.shelves, (_, _, _) => revision > before.revision)
     kept_is_announced = tx.keeps_rule("a change to a shelf raises the revision", is_announced)
     proved require kept_is_announced
+
+    trips_announced = trips.all_changes(before.trips, (_, _, _) => revision > before.revision)
+    kept_trips_announced = tx.keeps_rule("a change to a trip raises the revision", trips_announced)
+    proved require kept_trips_announced
 
     // A count only goes when its product does.
     counts_stay = shelves.all_changes(before.shelves, (_, was, now) => {
