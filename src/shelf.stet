@@ -46,6 +46,17 @@ pub fn Shelf.pick(self) -> Pick? {
 
 // How many cases may be put out now. On a trip, that's no more than were taken.
 pub fn Shelf.cases_due(self) -> Cases {
+  // They fit, and another is only held back if it wouldn't, or wasn't taken.
+  claim if @count is some(count) {
+    (result == 0 or count.on_shelf + result * @product.pack_size <= @product.capacity)
+      and (result == @line?.taken
+        or count.on_shelf + (result + 1) * @product.pack_size > @product.capacity)
+  } else {
+    result == 0
+  }
+
+  claim if @line is some(line) { result <= line.taken }
+
   pick = @pick() else return 0
   min(pick.cases, @line?.taken else pick.cases)
 }
@@ -109,8 +120,25 @@ pub fn Shelf.restock(edit self, cases: Cases, now: Moment) -> Bool {
 // Takes the shelf off its trip, with the cases that are due recorded as put out, unless the
 // backroom had none.
 pub fn Shelf.finish_line(edit self, no_stock: Bool, now: Moment) {
+  claim @is_finished_from(old self, no_stock, now)
+
   cases = if no_stock { 0 } else { @cases_due() }
   if cases > 0 and not @restock(cases, now) { panic("the cases that are due always fit") }
   @line = none
   @no_stock = no_stock
+}
+
+// Whether this is the shelf `was`, once its trip has been finished.
+pub spec fn Shelf.is_finished_from(self, was: Shelf, no_stock: Bool, now: Moment) -> Bool {
+  if @line is not none or @no_stock != no_stock or @product != was.product { return false }
+  if no_stock or was.cases_due() == 0 {
+    return @count == was.count and @restocked_at == was.restocked_at
+  }
+
+  was.count is some(earlier)
+    and @count is some(count)
+    and count.on_shelf == earlier.on_shelf + was.cases_due() * @product.pack_size
+    and (count.units, count.at) == (earlier.units, earlier.at)
+    and count.scanner_id == earlier.scanner_id
+    and @restocked_at == max(now, was.restocked_at else now)
 }

@@ -62,17 +62,29 @@ fn remove(manager: Staff<Text>, request: Request, id: Str) -> Response {
     spec before = state
     if leaver.role >= manager_role {
       for invitee in open_invitations_from(id, state, tx) {
-        invariant state.revision == before.revision
-        invariant state.shelves.has_same_origin(before.shelves)
-          and state.trips.has_same_origin(before.trips)
+        invariant has_only_lost_trips(state, before)
 
         dismiss(edit state, edit tx, invitee)
       }
     }
 
     dismiss(edit state, edit tx, id)
+    prove has_only_lost_trips(state, before)
     http.empty(204)
   })
+}
+
+// What the proofs of the store's rules need to know of any number of dismissals.
+spec fn has_only_lost_trips(state: State, before: State) -> Bool {
+  state.revision == before.revision
+    and state.shelves.has_same_origin(before.shelves)
+    and state.trips.has_same_origin(before.trips)
+    and every sku: Text {
+      if state.shelves.row(sku)?.line is some(line) {
+        line == before.shelves.row(sku)?.line
+          and identical(state.trips.row(line.trip_id), before.trips.row(line.trip_id))
+      }
+    }
 }
 
 // The ids of this manager's invitees who haven't accepted. An invitation from before senders were

@@ -263,7 +263,63 @@ pub State is saved_state.Stored {
       "only staff put cases out",
       all_restocks(before, after, tx, (_, _, _) => is_staff),
     )
+
+    trip_rules(before, after, edit tx)
   }
+}
+
+inline fn trip_rules(before: State, after: State, edit tx: Tx) {
+  (shelves, trips) = (after.shelves, after.trips)
+
+  // A shelf that was left on a trip that has ended would be on nobody's list.
+  lines_on_open_trips = shelves.all_new_values(
+    before.shelves,
+    shelf => shelf.line?.trip_id,
+    trip_id => if trip_id is some(id) { trips.has(id) } else { true },
+  )
+    and trips.all_changes(
+      before.trips,
+      (id, _, now) => now is not none or after.line_count(id) == 0,
+    )
+
+  kept_lines_on_open_trips = tx.keeps_rule("a shelf is only on an open trip", lines_on_open_trips)
+  proved require kept_lines_on_open_trips
+
+  trips_stay = trips.all_changes(before.trips, (_, was, now) => {
+    trip = now else return true
+    was is none and trip.staff_id == tx.user_id
+  })
+
+  kept_trips_stay = tx.keeps_rule("a trip is only ever its starter's", trips_stay)
+  proved require kept_trips_stay
+
+  lines_stay = shelves.all_changes(before.shelves, (_, was, now) => {
+    line = now?.line else return true
+    line == was?.line or was?.line is none and not before.trips.has(line.trip_id)
+  })
+
+  kept_lines_stay = tx.keeps_rule("a line is fixed when its trip starts", lines_stay)
+  proved require kept_lines_stay
+
+  packs_stay = shelves.all_changes(before.shelves, (_, was, now) => {
+    was?.line is none or now?.product.pack_size == was?.product.pack_size
+  })
+
+  kept_packs_stay = tx.keeps_rule("a product on a trip keeps its pack size", packs_stay)
+  proved require kept_packs_stay
+
+  // Recording a line ends it, so it can't be recorded again.
+  recorded_once = shelves.all_changes(before.shelves, (_, was, now) => {
+    (line, earlier) = (was?.line else return true, was?.count else return true)
+    (shelf, count) = (now else return true, now?.count else return true)
+    not is_restock(was, shelf, tx)
+      or shelf.line is none
+        and before.trips.get(line.trip_id)?.staff_id == tx.user_id
+        and count.on_shelf - earlier.on_shelf <= i128(line.taken) * shelf.product.pack_size
+  })
+
+  kept_recorded_once = tx.keeps_rule("a trip's holder records its cases once", recorded_once)
+  proved require kept_recorded_once
 }
 
 // Tests each restock in a change, given the shelf's count before and after, and its product.

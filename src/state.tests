@@ -1,3 +1,5 @@
+import ./shelf { Line }
+
 // These break each rule on purpose. The routes never do, so nothing else would notice if a rule
 // were weakened.
 
@@ -9,6 +11,8 @@ const last_count = Count { units: 5, on_shelf: 11, at: Moment.epoch(), scanner_i
 const last_restock = now - 30m
 const counted_beans = Shelf { product: beans, count: last_count, restocked_at: last_restock }
 
+const loaded_soup = Shelf { ..counted_beans, line: Line { trip_id: "anns", taken: 2 } }
+
 table Author | user_id: Str | role: Int {
   manager    | "boss"       | manager_role
   worker     | "ann"        | 0
@@ -17,7 +21,8 @@ table Author | user_id: Str | role: Int {
 }
 
 // The rule that this edit breaks, or "", in a store whose beans are counted and whose peas aren't.
-// Its okra was restocked by an earlier version, which didn't save the time.
+// Its okra was restocked by an earlier version, which didn't save the time. Its soup is on Ann's
+// trip.
 fn broken_by(author: Author, make_edit: fn(edit State)) -> Text {
   var before = State {}
   before.shelves.put("beans", counted_beans)
@@ -26,6 +31,9 @@ fn broken_by(author: Author, make_edit: fn(edit State)) -> Text {
     product: Product { ..beans, name: "Okra" },
     count: last_count,
   })
+
+  before.shelves.put("soup", loaded_soup)
+  before.trips.put("anns", Trip { staff_id: "ann", started_at: now })
 
   var after = copy before, tx = saved_state.fake_tx(author.user_id, now, author.role)
   make_edit(edit after)
@@ -140,4 +148,64 @@ test "a change to a shelf raises the revision" {
   })
 
   expect broken == "a change to a shelf raises the revision"
+}
+
+test "a change to a trip raises the revision" {
+  broken = broken_by(:manager, state => {
+    state.trips.put("new", Trip { staff_id: "boss", started_at: now })
+    state.revision -= 1
+  })
+
+  expect broken == "a change to a trip raises the revision"
+}
+
+fn broken_by_soup(author: Author, shelf: Shelf) -> Text {
+  broken_by(author, state => state.shelves.put("soup", shelf))
+}
+
+// The manager starts a trip with this one line.
+fn broken_by_start(sku: Str, staff_id: Str = "boss") -> Text {
+  broken_by(:manager, state => {
+    state.trips.put("new", Trip { staff_id, started_at: now })
+    _ = state.shelves.update(sku, shelf => { shelf.line = Line { trip_id: "new", taken: 1 } })
+  })
+}
+
+test "a shelf is only on an open trip" {
+  broken = "a shelf is only on an open trip"
+  expect broken_by(:worker, state => state.cancel_trip("anns")) == ""
+  expect broken_by(:worker, state => state.trips.remove("anns")) == broken
+  astray = Shelf { ..counted_beans, line: Line { trip_id: "unknown", taken: 1 } }
+  expect broken_by_shelf(:worker, astray) == broken
+}
+
+test "a trip is only ever its starter's" {
+  broken = "a trip is only ever its starter's"
+  expect broken_by_start("beans") == "" and broken_by_start("beans", "bob") == broken
+  seized = Trip { staff_id: "boss", started_at: now }
+  expect broken_by(:manager, state => state.trips.put("anns", seized)) == broken
+}
+
+test "a line is fixed when its trip starts" {
+  broken = "a line is fixed when its trip starts"
+  expect broken_by_start("soup") == broken
+  expect broken_by_shelf(:worker, loaded_soup) == broken
+  retaken = Shelf { ..loaded_soup, line: Line { trip_id: "anns", taken: each(1, 3) } }
+  expect broken_by_soup(:worker, retaken) == broken
+}
+
+test "a product on a trip keeps its pack size" {
+  broken = "a product on a trip keeps its pack size"
+  wider = Shelf { ..loaded_soup, product: Product { ..beans, capacity: 60 } }
+  repacked = Shelf { ..loaded_soup, product: Product { ..beans, pack_size: 3 } }
+  expect broken_by_soup(:manager, wider) == "" and broken_by_soup(:manager, repacked) == broken
+  expect broken_by(:manager, state => state.shelves.remove("soup")) == broken
+}
+
+test "a trip's holder records its cases once" {
+  broken = "a trip's holder records its cases once"
+  expect broken_by_soup(:worker, restocked_to(each(17, 23))) == ""
+  expect broken_by_soup(:worker, restocked_to(29)) == broken
+  expect broken_by_soup(:manager, restocked_to(17)) == broken
+  expect broken_by_soup(:worker, Shelf { ..restocked_to(17), line: loaded_soup.line }) == broken
 }

@@ -76,6 +76,28 @@ fn finish(caller: SignedIn<Text>, request: Request, id: Str, ending: Ending) -> 
 }
 
 fn save_finish(edit state: State, tx: Tx, id: Str, no_stock: Set<Text>) -> TripView {
+  // Its holder can always finish a trip, unless they name a SKU that isn't on it.
+  claim succeeds
+    == ((old state).trips.row(id)?.staff_id == tx.user_id
+      and every sku in no_stock { (old state).shelves.row(sku)?.line?.trip_id == id })
+  claim if fails { state == old state }
+
+  // The trip is gone, every one of its lines is recorded, and no other shelf is touched.
+  claim if succeeds {
+    state.trips.row(id) is none and state.trips.differs_only_at((old state).trips, id)
+  }
+
+  claim if succeeds {
+    every sku: Text {
+      if (old state).shelves.row(sku) is some(was) and was.line?.trip_id == id {
+        state.shelves.row(sku) is some(shelf)
+          and shelf.is_finished_from(was, no_stock.has(sku), tx.now)
+      } else {
+        state.shelves.row(sku) == (old state).shelves.row(sku)
+      }
+    }
+  }
+
   trip = error.found(state.trips.get(id))
   if trip.staff_id != tx.user_id { fail error.forbidden() }
   if no_stock.any(sku => state.shelves.get(sku)?.line?.trip_id != id) {
@@ -87,7 +109,18 @@ fn save_finish(edit state: State, tx: Tx, id: Str, no_stock: Set<Text>) -> TripV
     if no_stock.has(line.sku) { line.cases = 0 }
   }
 
-  for sku in state.skus_on(id) {
+  skus = state.skus_on(id)
+  for done, sku in skus {
+    invariant state.shelves.has_same_origin((old state).shelves)
+    invariant every key: Text {
+      if (old state).shelves.row(key) is some(was) and skus[..done].has(key) {
+        state.shelves.row(key) is some(shelf)
+          and shelf.is_finished_from(was, no_stock.has(key), tx.now)
+      } else {
+        state.shelves.row(key) == (old state).shelves.row(key)
+      }
+    }
+
     _ = state.shelves.update(sku, shelf => shelf.finish_line(no_stock.has(sku), tx.now))
   }
 
