@@ -98,6 +98,15 @@ fn save_finish(edit state: State, tx: Tx, id: Str, no_stock: Set<Text>) -> TripV
     }
   }
 
+  // The reply's cases are those that were recorded.
+  claim if succeeds {
+    every line in result.lines {
+      (old state).shelves.row(line.sku) is some(was)
+        and was.line?.trip_id == id
+        and line.cases == if no_stock.has(line.sku) { 0 } else { was.cases_due() }
+    }
+  }
+
   trip = error.found(state.trips.get(id))
   if trip.staff_id != tx.user_id { fail error.forbidden() }
   if no_stock.any(sku => state.shelves.get(sku)?.line?.trip_id != id) {

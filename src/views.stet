@@ -90,12 +90,41 @@ pub data TripView { id: Text, staff_id: Text, started_at: Moment, lines: List<Li
 pub TripView is json.Json
 
 pub fn of_trip(id: Str, trip: Trip, state: State) -> TripView {
+  // It has a line for each shelf that's on the trip, and for no other.
+  claim every line in result.lines {
+    state.shelves.row(line.sku) is some(shelf)
+      and shelf.line?.trip_id == id
+      and describes(line, shelf)
+  }
+
+  claim every sku: Text {
+    if state.shelves.row(sku)?.line?.trip_id == id { result.lines.any(line => line.sku == sku) }
+  }
+
+  // Nobody is told to put out a case that has no room, or that they didn't take.
+  claim every line in result.lines {
+    0 <= line.cases <= line.taken
+      and if line.cases > 0 {
+        state.shelves.row(line.sku) is some(shelf)
+          and shelf.count is some(count)
+          and count.on_shelf + line.cases * shelf.product.pack_size <= shelf.product.capacity
+      }
+  }
+
   var lines = state.skus_on(id).map(sku => of_line(sku, state.indexed_shelf(sku)))
   lines.sort_by(line => (line.location[..], line.sku[..]))
   TripView { id, staff_id: trip.staff_id, started_at: trip.started_at, lines }
 }
 
+spec fn describes(line: LineView, shelf: Shelf) -> Bool {
+  (line.name, line.location) == (shelf.product.name, shelf.product.location)
+    and line.taken == shelf.line?.taken
+    and line.cases == shelf.cases_due()
+}
+
 fn of_line(sku: Str, shelf: Shelf) -> LineView {
+  claim result.sku == sku and describes(result, shelf)
+
   line = shelf.line else panic("each of a trip's shelves has its line")
   LineView {
     sku,
