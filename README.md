@@ -33,13 +33,17 @@ Count the shelf, read the pick list, and report the cases that were put out.
 | Route | Who | What it does |
 |-|-|-|
 | `POST /products/:sku/counts` `{units, at}` | scanner | Replaces the shelf's count. `at` is optional. A count that's out of date gets 409 `stale_count` |
-| `GET /picks` | staff | The shelves that need a case or more, by location |
+| `GET /picks` | staff | The shelves that need a case or more and aren't on a trip, by location |
 | `GET /flags` | staff | The shelves that are over capacity, by location |
-| `GET /updates` | staff | Server-sent events: `changed` at once, and whenever a shelf changes. Read the lists again at each. It ends when the session does |
+| `GET /updates` | staff | Server-sent events: `changed` at once, and whenever a shelf or a trip changes. Read the lists again at each. It ends when the session does |
 | `POST /products/:sku/restocks` `{cases}` | staff | Takes cases that were put out off the pick. More than the pick gets 409 `no_room` |
+| `POST /trips` `{max_cases, aisle}` | staff | Starts the caller's trip. `aisle` is optional |
+| `GET /trips`, `GET /trips/:id` | staff | Every open trip, oldest first, as `{trips}`, or one |
+| `POST /trips/:id/finish` `{no_stock}` | its holder | Records the trip's cases as put out, and ends it. `no_stock` is optional |
+| `DELETE /trips/:id` | its holder, or a manager | Ends a trip with nothing recorded |
 | `GET /products`, `GET /products/:sku` | staff | Every shelf by SKU, or one |
 | `PUT /products/:sku` `{name, location, capacity, pack_size}`, `DELETE /products/:sku` | manager | Adds, changes or removes a product. `location` is optional |
-| `POST /staff` `{email}`, `GET /staff`, `DELETE /staff/:id` | manager | Mails a new hire a code, lists people, or removes one. A manager's open invitations go with them |
+| `POST /staff` `{email}`, `GET /staff`, `DELETE /staff/:id` | manager | Mails a new hire a code, lists people, or removes one. Their trip is canceled, and a manager's open invitations go with them |
 | `POST /scanners` `{label, password}`, `GET /scanners`, `DELETE /scanners/:id` | manager | Makes a scanner's key, which is shown once, lists keys, or revokes one |
 | `POST /login` `{email, password}` | anyone | Returns a `token`, which works until `POST /logout` or for 30 days. Each person can have 20, and a further login ends the least recently used |
 | `POST /forgot` `{email}` | anyone | Mails a reset code |
@@ -50,11 +54,43 @@ Managers are staff too. A shelf looks like this, and its `count` and `pick` are 
 
     {"sku": "beans", "name": "Baked beans", "location": "A01", "capacity": 30, "pack_size": 12,
      "count": {"units": 5, "on_shelf": 5, "at": "2027-01-07T09:00:00Z", "scanner_id": "…"},
-     "pick": {"cases": 2, "room_left": 1, "is_flagged": false}}
+     "pick": {"cases": 2, "room_left": 1, "is_flagged": false},
+     "trip_id": null, "no_stock": false}
 
 - `on_shelf` is the counted `units` plus what has been put out since. `room_left` is the gap that the pick leaves, because part of a case is held back.
 - A list of shelves is `{items, next}`, with 200 to a page. Pass `next` as `?from=` for the following page, and `?limit=` for up to 1,000.
-- Send an `idempotency-key` header with each count and restock, so that a retry within a day isn't applied twice. A retry of one that was accepted gets its first answer.
+- Send an `idempotency-key` header with each count and restock, and when you start or finish a trip, so that a retry within a day isn't applied twice. A retry of one that was accepted gets its first answer.
+
+## Trips
+A trip is a trolley of picks that nobody else will fetch. Count the beans at 5 again, and start one.
+
+    curl 127.0.0.1:8080/products/beans/counts --oauth2-bearer $KEY --json '{"units":5}'
+    curl 127.0.0.1:8080/trips --oauth2-bearer $TOKEN --json '{"max_cases":20,"aisle":"A"}'
+
+    {"id": "…", "staff_id": "…", "started_at": "2027-01-07T09:05:00.000Z",
+     "lines": [{"sku": "beans", "name": "Baked beans", "location": "A01", "taken": 2, "cases": 2}]}
+
+Put its `id` in TRIP, and load what each line has `taken`. Read the trip again at each event, put out each line's `cases`, and finish. The shelf then has 29.
+
+    curl 127.0.0.1:8080/trips/$TRIP --oauth2-bearer $TOKEN
+    curl 127.0.0.1:8080/trips/$TRIP/finish --oauth2-bearer $TOKEN --json '{}'
+
+**Starting.** `max_cases` is 1 to 200, and `aisle` keeps only the locations that begin with exactly that text. A trip loads the empty shelves' picks first and then the others, each in the pick list's order, until it's full. So only the last that's loaded may be partial. Its lines are shown by location, and then SKU. Someone who has an open trip gets 409 `trip_open`, and if nothing can be loaded it's 409 `nothing_to_pick`.
+
+**On the way.** Its shelves show its `trip_id`, and are left out of `GET /picks`. They're counted and flagged as usual.
+- `taken` never changes. `cases` is the lesser of that and the shelf's present pick, so a count can lower it.
+- Changing such a product's pack size, or removing it, gets 409 `on_trip`.
+- The holder may report one shelf's restock, of up to its line's `cases`, which takes the line off the trip. The trip ends with its last line. Anyone else's report gets 409 `on_trip`.
+
+**Ending.** A finish records each remaining line's `cases` as a restock, and answers with the trip as it was recorded.
+- If the backroom didn't have something, finish with `{"no_stock":["beans"]}`. That line records no cases, and its shelf shows `no_stock` true. It stays on the pick list, but new trips pass over it until its next accepted count or restock. A SKU that isn't on the trip gets 400, and nothing changes.
+- Trips never lapse, so a manager should cancel one that's been abandoned. Its picks go back on the list.
+- Anyone who may not finish or cancel a trip gets 403. One that has ended gets 404.
+
+That has limits:
+- **A count that's made during a trip is assumed not to include the trip's cases,** since nobody can tell. If they were already out and would fit again, finishing adds them again, and a real gap gets no pick until the shelf is next counted. To make that less likely, report each shelf as you fill it.
+- Cases that were put out before a trip was canceled aren't recorded, so they're asked for again until the shelf is counted.
+- A retry of a start gets its first answer, even if the trip has changed or ended since, so read the trip again.
 
 ## Counts that arrive late
 A scanner that may hold counts back should send `at`, the time at which the shelf was counted, such as `2026-01-05T09:00:00Z` or `2026-01-05T10:00:00+01:00`. One that can't be read, or has no zone, gets 400. The shelf's `count.at` shows it in UTC.
@@ -78,9 +114,12 @@ Removing a manager ends their sessions and their open invitations. But scanners'
 - A shelf is flagged exactly when it's over capacity, and then picks nothing.
 - Both of those hold of the record that's built for a reply. It has the stored shelf's SKU, name, location and count, and its `room_left` is just what the pick leaves.
 - A scanner's count of a known product is accepted exactly when it has no `at`, or one that's no earlier than the shelf's count and its last restock. It then replaces the one before, and is dated at its `at` or its arrival, whichever is earlier. A refused one changes nothing.
-- Reporting cases is accepted exactly when the shelf has been counted and they fit, and takes just that many off the pick. Any count from before the report is then out of date.
-- Saving a product leaves its count and the time of its last restock as they were. None of those three changes touches another shelf.
-- The pick list holds exactly the shelves that a case fits on, and the flags exactly those that are over capacity. Each item on a page describes a stored shelf.
+- Reporting cases is accepted exactly when the shelf has been counted, they fit, and any trip that it's on is the caller's and took that many. It takes just that many off the pick, and the shelf off the trip. Any count from before the report is then out of date.
+- Saving a product is refused exactly when it changes the pack size of a shelf that's on a trip. It leaves the count, the time of the last restock, the trip's line and `no_stock` as they were. A count or a report clears `no_stock`. None of those three changes touches another shelf.
+- The pick list holds exactly the shelves that a case fits on and that aren't on a trip, and the flags exactly those that are over capacity. Each item on a page describes a stored shelf.
+- The record that's built for a trip's reply has a line for each of its shelves, and for no other. A line's `cases` are the most that fit on the shelf as it's now recorded, up to what was `taken`.
+- A finish is accepted exactly when it's the holder's and `no_stock` names only the trip's shelves. It ends the trip, records every line's `cases` or marks it `no_stock`, and touches no other shelf. Its reply's `cases` are those that were recorded. A refused one changes nothing.
+- Canceling a trip takes its shelves off it, and changes nothing else about any shelf. Someone who's removed from the staff is left with no trip.
 
 **Proved of every route,** including any that's added later:
 - A shelf keeps its count until its product is removed.
@@ -88,24 +127,28 @@ Removing a manager ends their sessions and their open invitations. But scanners'
 - A count that's dated before its arrival is never earlier than the one that it replaces, or than the shelf's last restock.
 - Each restock's time is saved. Nothing else changes that time, it never goes back, and it stays until the product is removed.
 - Any other change to a count leaves what was counted alone, only adds whole cases, and doesn't overfill the shelf.
-- Each change to a shelf raises the revision that screens watch.
+- A shelf is on one trip at most, and only on one that's open. It joins when the trip starts, and until it leaves, its `taken` and its pack size stay the same and its product isn't removed.
+- A trip is in the name of whoever started it. Only they restock its shelves, by no more than was taken, and that takes the shelf off the trip, so no line is recorded twice.
+- Each change to a shelf or a trip raises the revision that screens watch.
 - Only `/login`, `/forgot`, `/reset` and `/healthz` can be used without signing in.
 
 It's also proved that the routes in src/staff.stet and src/scanners.stet, and those that write in src/products.stet, ask for a manager. The limits in package.stet keep inviting, removing and making keys in the first two.
 
 **Where the proofs stop.** They trust the library's store, and its word for who is calling and in what role. They're about calls that return, and a change that's accepted can still fail to be saved, as on a full disk. The rules on every route don't look back at counts that were saved before them. And they're about the shelf as it's recorded: a late count with no `at`, a wrong clock or a late report can make that differ from the real one, as described above and in NOTES.md.
 
-**Checked on every change,** and tested: only a manager changes a product, and only staff put cases out.
+**Checked on every change,** and tested: only a manager changes a product, only staff put cases out, and nobody has two open trips.
 
 **Only tested:**
 - That the routes pass on the numbers and times that they're sent, read the right list, and turn its records into JSON.
 - That an out-of-date count is answered with `stale_count`, sends no event, and is still refused after a restart.
 - That a pick fits the real shelf, however late dated counts arrive, if the clocks are right and restocks are reported at once.
+- Which picks a new trip loads and how many, the order of trips and their lines, who may cancel one, and that one ends with its last line.
+- That someone who's removed while they're starting a trip is left with none.
 - The order of the lists, and that their pages hold all of the list's shelves and no others.
 - That events reach the screen, and stop when its session ends.
 - That a scanner's key opens no other route, and that someone who has left or a revoked scanner stays out, even in the middle of a request or after a restart. A manager's open invitations end when they leave, but the keys that they made don't.
 - Invitations, resets and sessions, and when each ends.
 - That no reply tells an outsider whether an address has an account. How long a reply takes isn't compared.
 - That a key, a token, a code or a password isn't logged, even from a request that's refused for having it in the wrong place. With `SMTP=log`, codes are.
-- That acknowledged counts and restocks survive crashes, races and retries.
-- The built server with 50,000 products.
+- That acknowledged counts, restocks and trips survive crashes, races and retries, and that a crash never leaves a finish half saved.
+- The built server with 50,000 products, and trips of 200 lines.
