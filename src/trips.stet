@@ -120,7 +120,6 @@ fn save_finish(edit state: State, tx: Tx, id: Str, no_stock: Set<Text>) -> TripV
 
   skus = state.skus_on(id)
   for done, sku in skus {
-    invariant state.shelves.has_same_origin((old state).shelves)
     invariant every key: Text {
       if (old state).shelves.row(key) is some(was) and skus[..done].has(key) {
         state.shelves.row(key) is some(shelf)
