@@ -1,4 +1,3 @@
-import arrays
 import tasks
 import server/scenarios { Reply, TestClient, day, move_clock, power_loss, start, wait }
 import ./scenes {
@@ -35,11 +34,8 @@ fn is_conflict(reply: Reply, code: Str) -> Bool {
 fn path_of(trip: Reply) -> Text { "/trips/{trip.text_at("id")}" }
 
 // What's recorded as being on the shelves of beans, soup and rice.
-fn Shift.levels(self) -> [Int; 3] {
-  arrays.map(
-    ["beans", "soup", "rice"],
-    sku => @boss.get("/products/{sku}").int_at("count.on_shelf"),
-  )
+fn Shift.levels(self) -> List<Int> {
+  ["beans", "soup", "rice"].map(sku => @boss.get("/products/{sku}").int_at("count.on_shelf"))
 }
 
 test "a trip takes empty shelves first, and nobody else can fetch its picks" with scenarios {
