@@ -1,28 +1,30 @@
 # Notes
 
 ## Open questions
-None.
+- **Should a restock be taken back once its shelf has been counted again?** The ticket for undo doesn't say. That count replaced the restock's units with what was really there, so taking them off would go below what was counted, and ask for cases that don't fit or hide a flag. Rules 1 and 4 forbid that, so for now any accepted count leaves `nothing_to_undo`.
 
 ## Rules that must always hold
 1. What I bring out fits: the counted units, plus the picked cases times the pack size, never exceed the facing capacity.
 2. I'm only asked for whole cases, and never a negative number of them.
 3. If a case fits in the gap, at least one is picked.
 4. A count above capacity is flagged, and picks nothing.
-5. A gap is filled once: cases that have been put out aren't asked for again, and counts never add up.
-6. A count or a restock that was acknowledged isn't lost, and the backroom's screen hears of it.
+5. A gap is filled once: cases that have been put out aren't asked for again unless their report is taken back, and counts never add up.
+6. A count, a restock or an undo that was acknowledged isn't lost, and the backroom's screen hears of it.
 7. Only a manager changes products, staff and scanners. Someone who has left, or a scanner that's been revoked, can't get in.
-8. A count that says it was made before cases were put out never gets those cases asked for again, in whatever order things arrive, and after a restart too.
+8. A count that says it was made before cases were put out never gets those cases asked for again, in whatever order things arrive, and after a restart too. A report that's been taken back doesn't count as cases put out, but those before it still do.
 9. A count that says it's older never replaces a newer one.
 10. Only a scanner saves a count, in its own name, and none is dated later than it arrived.
 11. No shelf is on two trips, and what a trip says to put out always fits, whatever has changed since it started.
 12. No gap is lost: a shelf with room for a case is on the pick list, or on the open trip of someone who's still on the staff.
 13. A trip's cases are recorded at most once, and a finish is saved whole or not at all.
+14. A restock is taken back once at most, and only by whoever recorded it or a manager.
+15. An undo changes no other shelf.
 
 ## Other rules
 - There is one store, and a product has one shelf.
-- A product that's removed and added again is a new shelf. So a count from before the removal is taken, and can ask for cases that are already out.
-- A count that says it's older than the shelf's count or restock is refused even after the server's clock is set back. So once a fast server clock is put right, a shelf that was restocked meanwhile takes only counts with no `at` until that time comes round.
-- Only a trip reserves a pick. Without one, staff report the cases that they've put out, and it shrinks by that many. So each of these leaves a shelf's record wrong until it's next counted:
+- A product that's removed and added again is a new shelf. So a count from before the removal is taken, and can ask for cases that are already out. A restock from before it can't be taken back.
+- A count that says it's older than the shelf's count or restock is refused even after the server's clock is set back. So once a fast server clock is put right, a shelf that was restocked meanwhile takes only counts with no `at` until that time comes round, or that restock is taken back.
+- Only a trip reserves a pick. Without one, staff report the cases that they've put out, and it shrinks by that many. So each of these leaves a shelf's record wrong until it's next counted, or the report is taken back:
   - Two people set off with the same pick, or a count shrinks it while they're on their way. A report of more than is left is refused whole, so the rest is still asked for. A refused report makes no count out of date.
   - The shelf is counted after the cases go out, but before they're reported. If they'd fit again they're added again, and a real gap gets no pick.
   - The pack size is changed before the report, which is then taken at the new size.
@@ -30,6 +32,9 @@ None.
 - A line whose `cases` has fallen to 0 stays on its trip, and rises again if the pick does. Finishing it isn't a restock, so it makes no count out of date.
 - An `aisle` that's empty or null is the same as none, and so is a `no_stock`. A SKU may be in `no_stock` twice, and its shelf is marked even if its line was for 0 cases.
 - A `no_stock` mark stays through changes to the product. Any accepted count clears it, even one that was made before the mark.
+- A line that's finished with no cases, or as `no_stock`, leaves the shelf's earlier restock to be taken back.
+- An undo doesn't bring back a `no_stock` mark that the restock cleared, or a count that was refused because of it. That count can be sent again.
+- A restock belongs to a person and not to a session, and can be taken back at any age. Once they've been removed only a manager can do that, even if they're hired again.
 - A trip belongs to a person and not to a session, so logging out or resetting a password leaves it open.
 - Only a scanner sends counts, and that's all that its key can do. Only a shelf's latest count is kept.
 - A count up to 2^63 - 1 is accepted, so a product's barcode that's scanned into the quantity is flagged. A larger one gets 400.
