@@ -72,6 +72,7 @@ fn save_restock(edit state: State, tx: Tx, sku: Sku, cases: SomeCases) -> ShelfV
       and was.count is some(earlier)
       and shelf.count is some(count)
       and count.on_shelf == earlier.on_shelf + cases * was.product.pack_size
+      and count.undoable?.staff_id == tx.user_id
       and shelf.line is none
       and not shelf.no_stock
       and result == views.of_shelf(sku, shelf)
@@ -90,7 +91,7 @@ fn save_restock(edit state: State, tx: Tx, sku: Sku, cases: SomeCases) -> ShelfV
     fail error.conflict("This shelf is on someone else's trip.", code: "on_trip")
   }
 
-  if not shelf.restock(cases, tx.now) {
+  if not shelf.restock(cases, tx.user_id, tx.now) {
     if trip_id is none {
       fail error.conflict("That's more cases than this shelf's pick.", code: "no_room")
     }

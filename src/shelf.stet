@@ -7,13 +7,24 @@ pub type Location = Text where it.char_count() <= 100
 // `capacity` is how many units its facing holds, and `pack_size` is how many come in a case.
 pub data Product { name: ProductName, location: Location, capacity: Units, pack_size: PackSize }
 
+// What it takes to undo a restock: who recorded it, the units that it added, and the shelf's
+// `restocked_at` before it.
+pub data Restock { staff_id: Text, added: Units, previous_at: Moment? }
+
 // `on_shelf` is the units that were counted, plus those that have been put out since. `at` is when
-// they were counted, which may be long before the count arrived.
-pub data Count { units: Units, on_shelf: Units, at: Moment, scanner_id: Text }
-  where units <= on_shelf
+// they were counted, which may be long before the count arrived. `undoable` is the latest restock,
+// unless it's been undone or an earlier version saved it. It's kept here so that it goes when a new
+// count replaces its units.
+pub data Count {
+  units: Units,
+  on_shelf: Units,
+  at: Moment,
+  scanner_id: Text,
+  undoable: Restock? = none,
+} where units <= on_shelf - (undoable?.added else 0)
 
 pub fn Count.new(units: Units, at: Moment, scanner_id: Str) -> Count {
-  claim result.units == units and result.on_shelf == units
+  claim result.units == units and result.on_shelf == units and result.undoable is none
 
   Count { units, on_shelf: units, at, scanner_id }
 }
@@ -43,6 +54,9 @@ pub fn Shelf.pick(self) -> Pick? {
   count = try @count
   picking.pick_for(count.on_shelf, @product.capacity, @product.pack_size)
 }
+
+// The restock that an undo would take back.
+pub fn Shelf.undoable(self) -> Restock? { @count?.undoable }
 
 // How many cases may be put out now. On a trip, that's no more than were taken.
 pub fn Shelf.cases_due(self) -> Cases {
@@ -77,7 +91,7 @@ pub fn Shelf.outdates(self, at: Moment) -> Bool {
 
 // Records that cases have been put out, which takes the shelf off any trip. Returns false if fewer
 // are due.
-pub fn Shelf.restock(edit self, cases: Cases, now: Moment) -> Bool {
+pub fn Shelf.restock(edit self, cases: Cases, staff_id: Str, now: Moment) -> Bool {
   // A case or more is accepted exactly when the shelf has been counted, they fit, and any trip
   // that it's on took that many.
   claim if cases >= 1 {
@@ -107,10 +121,11 @@ pub fn Shelf.restock(edit self, cases: Cases, now: Moment) -> Bool {
   claim if result { @line is none and not @no_stock }
   claim if not result { self == old self }
 
-  var count = @count else return false
+  count = @count else return false
   if cases > @cases_due() { return false }
-  count.on_shelf += cases * @product.pack_size
-  @count = count
+  added = cases * @product.pack_size
+  undoable = Restock { staff_id, added, previous_at: @restocked_at }
+  @count = Count { ..count, on_shelf: count.on_shelf + added, undoable }
   @restocked_at = max(now, @restocked_at else now)  // The server's clock may have been set back.
   @line = none
   @no_stock = false
@@ -119,17 +134,23 @@ pub fn Shelf.restock(edit self, cases: Cases, now: Moment) -> Bool {
 
 // Takes the shelf off its trip, with the cases that are due recorded as put out, unless the
 // backroom had none.
-pub fn Shelf.finish_line(edit self, no_stock: Bool, now: Moment) {
-  claim @is_finished_from(old self, no_stock, now)
+pub fn Shelf.finish_line(edit self, no_stock: Bool, staff_id: Str, now: Moment) {
+  claim @is_finished_from(old self, no_stock, staff_id, now)
 
   cases = if no_stock { 0 } else { @cases_due() }
-  if cases > 0 and not @restock(cases, now) { panic("the cases that are due always fit") }
+  if cases > 0 and not @restock(cases, staff_id, now) { panic("the cases that are due always fit") }
   @line = none
   @no_stock = no_stock
 }
 
 // Whether this is the shelf `was`, once its trip has been finished.
-pub spec fn Shelf.is_finished_from(self, was: Shelf, no_stock: Bool, now: Moment) -> Bool {
+pub spec fn Shelf.is_finished_from(
+  self,
+  was: Shelf,
+  no_stock: Bool,
+  staff_id: Str,
+  now: Moment,
+) -> Bool {
   if @line is not none or @no_stock != no_stock or @product != was.product { return false }
   if no_stock or was.cases_due() == 0 {
     return @count == was.count and @restocked_at == was.restocked_at
@@ -140,5 +161,6 @@ pub spec fn Shelf.is_finished_from(self, was: Shelf, no_stock: Bool, now: Moment
     and count.on_shelf == earlier.on_shelf + was.cases_due() * @product.pack_size
     and (count.units, count.at) == (earlier.units, earlier.at)
     and count.scanner_id == earlier.scanner_id
+    and count.undoable?.staff_id == staff_id
     and @restocked_at == max(now, was.restocked_at else now)
 }

@@ -265,6 +265,7 @@ pub State is saved_state.Stored {
     )
 
     trip_rules(before, after, edit tx)
+    undo_rules(before, after, edit tx)
   }
 }
 
@@ -322,6 +323,21 @@ inline fn trip_rules(before: State, after: State, edit tx: Tx) {
   proved require kept_recorded_once
 }
 
+inline fn undo_rules(before: State, after: State, edit tx: Tx) {
+  restocks_noted = after.shelves.all_changes(before.shelves, (_, was, now) => {
+    (shelf, earlier) = (now else return true, was?.count else return true)
+    count = shelf.count else return true
+    not is_restock(was, shelf, tx)
+      or count.undoable is some(restock)
+        and restock.staff_id == tx.user_id
+        and restock.added == count.on_shelf - earlier.on_shelf
+        and restock.previous_at == was?.restocked_at
+  })
+
+  kept_restocks_noted = tx.keeps_rule("a restock saves what would undo it", restocks_noted)
+  proved require kept_restocks_noted
+}
+
 // Tests each restock in a change, given the shelf's count before and after, and its product.
 inline fn all_restocks(
   before: State,
@@ -344,5 +360,8 @@ fn is_restock(was: Shelf?, shelf: Shelf, tx: Tx) -> Bool {
 // A new count is in the name of the scanner that's sending it, isn't dated later than it arrives,
 // and carries nothing over.
 fn is_new_count(count: Count, tx: Tx) -> Bool {
-  scanner_of(tx) == count.scanner_id and count.at <= tx.now and count.on_shelf == count.units
+  scanner_of(tx) == count.scanner_id
+    and count.at <= tx.now
+    and count.on_shelf == count.units
+    and count.undoable is none
 }

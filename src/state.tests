@@ -1,4 +1,4 @@
-import ./shelf { Line }
+import ./shelf { Line, Restock }
 
 // These break each rule on purpose. The routes never do, so nothing else would notice if a rule
 // were weakened.
@@ -51,8 +51,10 @@ fn broken_by_shelf(author: Author, shelf: Shelf) -> Text {
   broken_by(author, state => state.shelves.put("beans", shelf))
 }
 
-fn restocked_to(on_shelf: Size) -> Shelf {
-  Shelf { product: beans, count: Count { ..last_count, on_shelf }, restocked_at: now }
+fn restocked_to(on_shelf: Size, author: Author = :worker) -> Shelf {
+  undoable = Size.of(on_shelf - last_count.on_shelf)
+    .map(added => Restock { staff_id: author.user_id, added, previous_at: last_restock })
+  Shelf { product: beans, count: Count { ..last_count, on_shelf, undoable }, restocked_at: now }
 }
 
 test "only a manager changes a product" {
@@ -99,8 +101,9 @@ test "a restock can't change what was counted" {
 
 test "a restock only adds whole cases" {
   author = each(Author.manager, :worker)
-  expect broken_by_shelf(author, restocked_to(17)) == ""
-  expect broken_by_shelf(author, restocked_to(each(5, 10, 12))) == "a restock only adds whole cases"
+  expect broken_by_shelf(author, restocked_to(17, author)) == ""
+  expect broken_by_shelf(author, restocked_to(each(5, 10, 12), author))
+    == "a restock only adds whole cases"
 }
 
 test "a restock never overfills a shelf" {
@@ -108,7 +111,7 @@ test "a restock never overfills a shelf" {
   expect broken_by_shelf(:worker, restocked_to(35)) == "a restock never overfills a shelf"
 
   for (capacity, broken) in [(17, ""), (16, "a restock never overfills a shelf")] {
-    narrowed = Shelf { ..restocked_to(17), product: Product { ..beans, capacity } }
+    narrowed = Shelf { ..restocked_to(17, :manager), product: Product { ..beans, capacity } }
     expect broken_by(:manager, state => state.shelves.put("beans", narrowed)) == broken
   }
 }
@@ -138,7 +141,7 @@ test "a late count never undoes a newer count or restock" {
 
 test "only staff put cases out" {
   author = each(Author.scanner, :nobody)
-  expect broken_by_shelf(author, restocked_to(17)) == "only staff put cases out"
+  expect broken_by_shelf(author, restocked_to(17, author)) == "only staff put cases out"
 }
 
 test "a change to a shelf raises the revision" {
@@ -206,6 +209,29 @@ test "a trip's holder records its cases once" {
   broken = "a trip's holder records its cases once"
   expect broken_by_soup(:worker, restocked_to(each(17, 23))) == ""
   expect broken_by_soup(:worker, restocked_to(29)) == broken
-  expect broken_by_soup(:manager, restocked_to(17)) == broken
+  expect broken_by_soup(:manager, restocked_to(17, :manager)) == broken
   expect broken_by_soup(:worker, Shelf { ..restocked_to(17), line: loaded_soup.line }) == broken
+}
+
+test "a restock saves what would undo it" {
+  honest = Restock { staff_id: "ann", added: 6, previous_at: last_restock }
+  for undoable in [
+    some(honest),
+    none,
+    some(Restock { ..honest, staff_id: "bob" }),
+    some(Restock { ..honest, added: 5 }),
+    some(Restock { ..honest, added: 12 }),
+    some(Restock { ..honest, previous_at: none }),
+    some(Restock { ..honest, previous_at: now }),
+  ] {
+    shelf = Shelf { ..restocked_to(17), count: Count { ..last_count, on_shelf: 17, undoable } }
+    expect broken_by_shelf(:worker, shelf)
+      == if undoable == honest { "" } else { "a restock saves what would undo it" }
+  }
+}
+
+test "a new count carries no restock over" {
+  undoable = Restock { staff_id: "ann", added: 0, previous_at: none }
+  count = Count { ..Count(7, now, "aisles"), undoable }
+  expect broken_by_count(:scanner, count) == "only a scanner counts a shelf"
 }

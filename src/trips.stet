@@ -91,7 +91,7 @@ fn save_finish(edit state: State, tx: Tx, id: Str, no_stock: Set<Text>) -> TripV
     every sku: Text {
       if (old state).shelves.row(sku) is some(was) and was.line?.trip_id == id {
         state.shelves.row(sku) is some(shelf)
-          and shelf.is_finished_from(was, no_stock.has(sku), tx.now)
+          and shelf.is_finished_from(was, no_stock.has(sku), tx.user_id, tx.now)
       } else {
         state.shelves.row(sku) == (old state).shelves.row(sku)
       }
@@ -123,13 +123,13 @@ fn save_finish(edit state: State, tx: Tx, id: Str, no_stock: Set<Text>) -> TripV
     invariant every key: Text {
       if (old state).shelves.row(key) is some(was) and skus[..done].has(key) {
         state.shelves.row(key) is some(shelf)
-          and shelf.is_finished_from(was, no_stock.has(key), tx.now)
+          and shelf.is_finished_from(was, no_stock.has(key), tx.user_id, tx.now)
       } else {
         state.shelves.row(key) == (old state).shelves.row(key)
       }
     }
 
-    _ = state.shelves.update(sku, shelf => shelf.finish_line(no_stock.has(sku), tx.now))
+    _ = state.shelves.update(sku, shelf => shelf.finish_line(no_stock.has(sku), tx.user_id, tx.now))
   }
 
   state.trips.remove(id)
