@@ -151,3 +151,41 @@ pub fn listed(client: TestClient, path: Str) -> Text {
 
   lines.join(" ")
 }
+
+pub type Shift {
+  pub boss: TestClient,
+  pub scanner: TestClient,
+  pub ann: TestClient,
+  pub bob: TestClient,
+}
+
+// Three shelves were counted an hour ago. Their picks are 2 of beans, 3 of soup and 2 of rice.
+pub fn on_shift(scene: fn(Shift)) {
+  with_server(() => {
+    store = open_store()
+    for (sku, location, capacity, pack_size, units) in [
+      ("beans", "A01", 30, 12, 5),
+      ("soup", "A02", 24, 6, 3),
+      ("rice", "B01", 20, 10, 0),
+    ] {
+      _ = save_product(store.boss, sku, capacity, pack_size, location)
+      expect send_dated_count(store.scanner, sku, units, now() - 1h).status() == 200
+    }
+
+    (ann, bob) = (hire(store.boss, "ann"), hire(store.boss, "bob"))
+    scene(Shift { boss: store.boss, scanner: store.scanner, ann, bob })
+  })
+}
+
+pub const first_picks = "beans:2 soup:3 rice:2"
+
+pub fn is_conflict(reply: Reply, code: Str) -> Bool {
+  reply.status() == 409 and reply.text_at("error") == code
+}
+
+pub fn path_of(trip: Reply) -> Text { "/trips/{trip.text_at("id")}" }
+
+// What's recorded as being on the shelves of beans, soup and rice.
+pub fn Shift.levels(self) -> List<Int> {
+  ["beans", "soup", "rice"].map(sku => @boss.get("/products/{sku}").int_at("count.on_shelf"))
+}

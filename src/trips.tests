@@ -1,41 +1,9 @@
 import tasks
-import server/scenarios { Reply, TestClient, day, move_clock, power_loss, start, wait }
+import server/scenarios { day, move_clock, power_loss, start, wait }
 import ./scenes {
-  finish_trip, hears_of_change, hire, id_of, keyed, lines_in, listed, now, open_store, put_out,
-  save_product, send_count, send_dated_count, signed_in, start_trip, with_server,
-}
-
-type Shift { boss: TestClient, scanner: TestClient, ann: TestClient, bob: TestClient }
-
-// Three shelves were counted an hour ago. Their picks are 2 of beans, 3 of soup and 2 of rice.
-fn on_shift(scene: fn(Shift)) {
-  with_server(() => {
-    store = open_store()
-    for (sku, location, capacity, pack_size, units) in [
-      ("beans", "A01", 30, 12, 5),
-      ("soup", "A02", 24, 6, 3),
-      ("rice", "B01", 20, 10, 0),
-    ] {
-      _ = save_product(store.boss, sku, capacity, pack_size, location)
-      expect send_dated_count(store.scanner, sku, units, now() - 1h).status() == 200
-    }
-
-    (ann, bob) = (hire(store.boss, "ann"), hire(store.boss, "bob"))
-    scene(Shift { boss: store.boss, scanner: store.scanner, ann, bob })
-  })
-}
-
-const first_picks = "beans:2 soup:3 rice:2"
-
-fn is_conflict(reply: Reply, code: Str) -> Bool {
-  reply.status() == 409 and reply.text_at("error") == code
-}
-
-fn path_of(trip: Reply) -> Text { "/trips/{trip.text_at("id")}" }
-
-// What's recorded as being on the shelves of beans, soup and rice.
-fn Shift.levels(self) -> List<Int> {
-  ["beans", "soup", "rice"].map(sku => @boss.get("/products/{sku}").int_at("count.on_shelf"))
+  Shift, finish_trip, first_picks, hears_of_change, id_of, is_conflict, keyed, lines_in, listed,
+  now, on_shift, path_of, put_out, save_product, send_count, send_dated_count, signed_in,
+  start_trip,
 }
 
 test "a trip takes empty shelves first, and nobody else can fetch its picks" with scenarios {
