@@ -7,7 +7,7 @@ import server/saved_state { Tx }
 import server/updates
 import server/verbs { Verbs }
 import ./picking { SomeCases }
-import ./state { database, Sku, State }
+import ./state { database, manager_role, scanner_of, Sku, State }
 import ./views { PageWanted, ShelfPage, ShelfView }
 
 pub fn add_routes(edit router: http.Router<Text>) {
@@ -15,6 +15,7 @@ pub fn add_routes(edit router: http.Router<Text>) {
   router.read("GET /flags", list_flags)
   router.stream("GET /updates", watch)
   router.write("POST /products/:sku/restocks", restock)
+  router.write("POST /products/:sku/undo", undo)
 }
 
 fn list_picks(_: SignedIn<Text>, request: Request, wanted: PageWanted) -> ShelfPage {
@@ -101,5 +102,25 @@ fn save_restock(edit state: State, tx: Tx, sku: Sku, cases: SomeCases) -> ShelfV
 
   state.shelves.put(sku, shelf)
   if trip_id is some(id) and state.line_count(id) == 0 { state.trips.remove(id) }
+  views.of_shelf(sku, shelf)
+}
+
+fn undo(caller: SignedIn<Text>, request: Request, sku: Sku) -> Response {
+  database.write(request, caller, (state, tx) => {
+    tx.log_after_commit("a restock of {sku} was undone by {tx.user_id}")
+    http.json_of(200, save_undo(edit state, tx, sku))
+  })
+}
+
+fn save_undo(edit state: State, tx: Tx, sku: Sku) -> ShelfView {
+  var shelf = error.found(state.shelves.get(sku))
+  latest = shelf.undoable()
+    else fail error.conflict("This shelf has no restock to take back.", code: "nothing_to_undo")
+
+  // The route takes no scanner's key, but the proofs of the store's rules can't see that.
+  if scanner_of(tx) is not none { fail error.forbidden() }
+  if latest.staff_id != tx.user_id and tx.role < manager_role { fail error.forbidden() }
+  shelf.undo()
+  state.shelves.put(sku, shelf)
   views.of_shelf(sku, shelf)
 }

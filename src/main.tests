@@ -9,7 +9,7 @@ import server/scenarios {
 import ./scenes {
   Store, add_scanner, finish_trip, hire, id_of, invitation_for, keyed, listed, now, open_store,
   put_out, save_product, scanner_with, send_count, send_dated_count, signed_in, start_trip,
-  try_login, with_server,
+  try_login, undo, with_server,
 }
 
 test "whatever fails, an acknowledged count or restock is kept, and a retry isn't done twice"
@@ -334,6 +334,7 @@ const requests: List<(Text, Text, Text)> = [
   ("POST", "/products/$/counts", `{"units":5}`),
   ("POST", "/products/beans/counts", `{"units":5,"at":"$"}`),
   ("POST", "/products/$/restocks", `{"cases":1}`),
+  ("POST", "/products/$/undo", ""),
   ("GET", "/picks?from=$&limit=$", ""),
   ("POST", "/trips", `{"max_cases":1,"aisle":"$"}`),
   ("GET", "/trips/$", ""),
@@ -377,6 +378,7 @@ test "the log says what each write was for" with scenarios {
     expect_logged("peas", () => save_product(store.boss, "peas", 30, 12))
     expect_logged("peas", () => send_count(store.scanner, "peas", 5))
     expect_logged("peas", () => put_out(ann, "peas", 1))
+    expect_logged("peas", () => undo(ann, "peas"))
     expect_logged(ann_id, () => start_trip(ann, 1))
     canceled = ann.get("/trips").text_at("trips.0.id")
     expect_logged(canceled, () => ann.delete("/trips/{canceled}"))

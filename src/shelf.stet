@@ -132,6 +132,14 @@ pub fn Shelf.restock(edit self, cases: Cases, staff_id: Str, now: Moment) -> Boo
   true
 }
 
+// Takes back the latest restock, if there is one. The one before it can't then be taken back.
+pub fn Shelf.undo(edit self) {
+  count = @count else return
+  restock = count.undoable else return
+  @count = Count { ..count, on_shelf: count.on_shelf - restock.added, undoable: none }
+  @restocked_at = restock.previous_at
+}
+
 // Takes the shelf off its trip, with the cases that are due recorded as put out, unless the
 // backroom had none.
 pub fn Shelf.finish_line(edit self, no_stock: Bool, staff_id: Str, now: Moment) {

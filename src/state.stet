@@ -1,7 +1,7 @@
 // The stored data, and the rules that every change to it has to follow.
 import server/saved_state { Tx }
 import server/store
-import ./shelf { Count, Product, Shelf }
+import ./shelf { Count, Product, Restock, Shelf }
 
 pub const manager_role = 1
 
@@ -217,7 +217,7 @@ pub State is saved_state.Stored {
     kept_scanners_count = tx.keeps_rule("only a scanner counts a shelf", scanners_count)
     proved require kept_scanners_count
 
-    // If `on_shelf` fell, cases that have been put out would be asked for again.
+    // If `on_shelf` fell without an undo, cases that have been put out would be asked for again.
     filled_once = all_restocks(before, after, tx, (was, count, product) => {
       earlier = was else return true
       added = count.on_shelf - earlier.on_shelf
@@ -238,6 +238,8 @@ pub State is saved_state.Stored {
       shelf = now else return true
       if is_restock(was, shelf, tx) {
         shelf.restocked_at == max(tx.now, was?.restocked_at else tx.now)
+      } else if is_undo(was, shelf, tx) {
+        shelf.restocked_at == was?.undoable()?.previous_at
       } else {
         shelf.restocked_at == was?.restocked_at
       }
@@ -336,6 +338,26 @@ inline fn undo_rules(before: State, after: State, edit tx: Tx) {
 
   kept_restocks_noted = tx.keeps_rule("a restock saves what would undo it", restocks_noted)
   proved require kept_restocks_noted
+
+  // Its time is left to the rule about the time of the last restock.
+  undos_exact = all_undos(before, after, tx, (was, restock, shelf) => {
+    (earlier, count) = (was.count else return false, shelf.count else return false)
+    count.on_shelf == earlier.on_shelf - restock.added
+      and (count.units, count.at) == (earlier.units, earlier.at)
+      and count.scanner_id == earlier.scanner_id
+      and (shelf.product, shelf.line, shelf.no_stock) == (was.product, was.line, was.no_stock)
+  })
+
+  kept_undos_exact = tx.keeps_rule("an undo only takes off what the restock added", undos_exact)
+  proved require kept_undos_exact
+
+  undos_allowed = all_undos(before, after, tx, (_, restock, _) => {
+    scanner_of(tx) is none and (restock.staff_id == tx.user_id or tx.role >= manager_role)
+  })
+
+  kept_undos_allowed =
+    tx.keeps_rule("only its recorder or a manager undoes a restock", undos_allowed)
+  proved require kept_undos_allowed
 }
 
 // Tests each restock in a change, given the shelf's count before and after, and its product.
@@ -352,9 +374,35 @@ inline fn all_restocks(
   })
 }
 
-// Any edit to a count is held to be a restock unless it's a scanner's new count, so none escapes.
+// Tests each undo in a change, given the shelf before, its latest restock, and the shelf after.
+inline fn all_undos(
+  before: State,
+  after: State,
+  tx: Tx,
+  rule: fn(Shelf, Restock, Shelf) -> Bool,
+) -> Bool {
+  after.shelves.all_changes(before.shelves, (_, was, now) => {
+    (earlier, shelf) = (was else return true, now else return true)
+    restock = earlier.undoable() else return true
+    not is_undo(was, shelf, tx) or rule(earlier, restock, shelf)
+  })
+}
+
+// Any edit to a count is held to be a restock unless it's a scanner's new count or an undo, so none
+// escapes.
 fn is_restock(was: Shelf?, shelf: Shelf, tx: Tx) -> Bool {
-  shelf.count is some(count) and was?.count != count and not is_new_count(count, tx)
+  shelf.count is some(count)
+    and was?.count != count
+    and not is_new_count(count, tx)
+    and not is_undo(was, shelf, tx)
+}
+
+// An undo uses the latest restock up, and leaves none in its place.
+fn is_undo(was: Shelf?, shelf: Shelf, tx: Tx) -> Bool {
+  was?.undoable() is not none
+    and shelf.count is some(count)
+    and count.undoable is none
+    and not is_new_count(count, tx)
 }
 
 // A new count is in the name of the scanner that's sending it, isn't dated later than it arrives,

@@ -1,4 +1,4 @@
-import ./shelf { Line, Restock }
+import ./shelf { Line }
 
 // These break each rule on purpose. The routes never do, so nothing else would notice if a rule
 // were weakened.
@@ -13,16 +13,26 @@ const counted_beans = Shelf { product: beans, count: last_count, restocked_at: l
 
 const loaded_soup = Shelf { ..counted_beans, line: Line { trip_id: "anns", taken: 2 } }
 
+const undone_rice = Shelf { ..loaded_soup, no_stock: true }
+const anns_restock = Restock { staff_id: "ann", added: 6, previous_at: last_restock }
+
+const misreported_rice = Shelf {
+  ..undone_rice,
+  count: Count { ..last_count, on_shelf: 17, undoable: anns_restock },
+  restocked_at: now - 10m,
+}
+
 table Author | user_id: Str | role: Int {
   manager    | "boss"       | manager_role
   worker     | "ann"        | 0
+  coworker   | "bob"        | 0
   scanner    | "key:aisles" | 0
   nobody     | ""           | 0
 }
 
 // The rule that this edit breaks, or "", in a store whose beans are counted and whose peas aren't.
 // Its okra was restocked by an earlier version, which didn't save the time. Its soup is on Ann's
-// trip.
+// trip. So is its rice, which she can take her last restock back from.
 fn broken_by(author: Author, make_edit: fn(edit State)) -> Text {
   var before = State {}
   before.shelves.put("beans", counted_beans)
@@ -33,6 +43,7 @@ fn broken_by(author: Author, make_edit: fn(edit State)) -> Text {
   })
 
   before.shelves.put("soup", loaded_soup)
+  before.shelves.put("rice", misreported_rice)
   before.trips.put("anns", Trip { staff_id: "ann", started_at: now })
 
   var after = copy before, tx = saved_state.fake_tx(author.user_id, now, author.role)
@@ -214,19 +225,18 @@ test "a trip's holder records its cases once" {
 }
 
 test "a restock saves what would undo it" {
-  honest = Restock { staff_id: "ann", added: 6, previous_at: last_restock }
   for undoable in [
-    some(honest),
+    some(anns_restock),
     none,
-    some(Restock { ..honest, staff_id: "bob" }),
-    some(Restock { ..honest, added: 5 }),
-    some(Restock { ..honest, added: 12 }),
-    some(Restock { ..honest, previous_at: none }),
-    some(Restock { ..honest, previous_at: now }),
+    some(Restock { ..anns_restock, staff_id: "bob" }),
+    some(Restock { ..anns_restock, added: 5 }),
+    some(Restock { ..anns_restock, added: 12 }),
+    some(Restock { ..anns_restock, previous_at: none }),
+    some(Restock { ..anns_restock, previous_at: now }),
   ] {
     shelf = Shelf { ..restocked_to(17), count: Count { ..last_count, on_shelf: 17, undoable } }
     expect broken_by_shelf(:worker, shelf)
-      == if undoable == honest { "" } else { "a restock saves what would undo it" }
+      == if undoable == anns_restock { "" } else { "a restock saves what would undo it" }
   }
 }
 
@@ -234,4 +244,50 @@ test "a new count carries no restock over" {
   undoable = Restock { staff_id: "ann", added: 0, previous_at: none }
   count = Count { ..Count(7, now, "aisles"), undoable }
   expect broken_by_count(:scanner, count) == "only a scanner counts a shelf"
+}
+
+fn broken_by_rice(author: Author, shelf: Shelf) -> Text {
+  broken_by(author, state => state.shelves.put("rice", shelf))
+}
+
+test "only its recorder or a manager undoes a restock" {
+  author = each(Author.all)
+  expect broken_by_rice(author, undone_rice)
+    == if author is :manager | :worker {
+      ""
+    } else {
+      "only its recorder or a manager undoes a restock"
+    }
+}
+
+test "an undo only takes off what the restock added" {
+  broken = "an undo only takes off what the restock added"
+  for count in [
+    Count { ..last_count, on_shelf: each(5, 12, 17, 23) },
+    Count { ..last_count, units: 11 },
+    Count { ..last_count, at: now },
+    Count { ..last_count, scanner_id: "spare" },
+  ] {
+    expect broken_by_rice(:manager, Shelf { ..undone_rice, count }) == broken
+  }
+
+  for shelf in [
+    Shelf { ..undone_rice, line: none },
+    Shelf { ..undone_rice, no_stock: false },
+    Shelf { ..undone_rice, product: Product { ..beans, capacity: 31 } },
+  ] {
+    expect broken_by_rice(:manager, shelf) == broken
+  }
+}
+
+test "an undo puts back the time of the restock before" {
+  restocked_at = each(none, misreported_rice.restocked_at, some(now))
+  expect broken_by_rice(:worker, Shelf { ..undone_rice, restocked_at })
+    == "a shelf keeps the time of its last restock"
+}
+
+test "an undo leaves nothing to undo" {
+  count = Count { ..last_count, undoable: anns_restock }
+  expect broken_by_rice(:worker, Shelf { ..undone_rice, count })
+    == "a restock only adds whole cases"
 }
