@@ -1,8 +1,10 @@
 // Tests of taking back a restock that was reported by mistake.
-import server/scenarios { Reply, power_loss, start }
+import tasks
+import server/scenarios { Reply, day, move_clock, power_loss, start }
 import ./scenes {
-  finish_trip, first_picks, hears_of_change, is_conflict, keyed, lines_in, listed, now, on_shift,
-  path_of, put_out, save_product, send_count, send_dated_count, start_trip, undo,
+  finish_trip, first_picks, hears_of_change, hire, id_of, is_conflict, keyed, lines_in, listed, now,
+  on_shift, path_of, put_out, save_product, send_count, send_dated_count, signed_in, start_trip,
+  undo,
 }
 
 // The `on_shelf` and the pick's cases in a reply, which has to be a 200.
@@ -128,5 +130,166 @@ test "a restock can't be taken back once the shelf has been counted again" with 
     }
 
     expect shift.ann.get("/products/beans").body == counted.body
+  })
+}
+
+test "a refused undo changes nothing, and screens don't hear of it" with scenarios {
+  on_shift(shift => {
+    _ = put_out(shift.ann, "beans", 2)
+    (shelves, screen) = (shift.bob.get("/products").body, shift.bob.stream("/updates"))
+    expect hears_of_change(screen)
+    expect ["beans", "soup", "milk"].map(sku => undo(shift.bob, sku).status()) == [403, 409, 404]
+    expect undo(shift.scanner, "beans").status() == 401
+    expect screen.read_for(2s).is_empty() and shift.bob.get("/products").body == shelves
+    expect level_and_pick(undo(shift.ann, "beans")) == (5, 2)
+  })
+}
+
+test "the restock before an undone one still makes a late count out of date" with scenarios {
+  clock_change = each(10m, -30m)
+  on_shift(shift => {
+    _ = put_out(shift.ann, "soup", 1)
+    (before_first, after_first) = (now() - 1m, now() + 1m)
+    move_clock(clock_change)
+    for _ in 0..2 {
+      _ = put_out(shift.ann, "soup", 2)
+      expect level_and_pick(undo(shift.ann, "soup")) == (9, 2)
+    }
+
+    restart()
+    move_clock(1h)
+    expect is_conflict(send_dated_count(shift.scanner, "soup", 3, before_first), "stale_count")
+    expect level_and_pick(send_dated_count(shift.scanner, "soup", 8, after_first)) == (8, 2)
+  })
+}
+
+test "a count that a mistaken report kept out can be sent again" with scenarios {
+  on_shift(shift => {
+    (scanner, at) = (keyed(shift.scanner, "count"), now() - 30m)
+    _ = put_out(shift.ann, "beans", 2)
+    expect is_conflict(send_dated_count(scanner, "beans", 6, at), "stale_count")
+    expect level_and_pick(undo(shift.ann, "beans")) == (5, 2)
+    expect level_and_pick(send_dated_count(scanner, "beans", 6, at)) == (6, 2)
+  })
+}
+
+test "a line that records no cases leaves the earlier restock to be taken back" with scenarios {
+  on_shift(shift => {
+    for sku in ["beans", "soup"] { _ = put_out(shift.ann, sku, 1) }
+    trip = start_trip(shift.bob, 7, "A")
+    _ = save_product(shift.boss, "beans", 20, 12, "A01")
+    expect lines_in(finish_trip(shift.bob, trip, ["soup"])) == "beans:0/1 soup:0/2"
+
+    expect level_and_pick(undo(shift.ann, "beans")) == (5, 1)
+    soup = undo(shift.ann, "soup")
+    expect level_and_pick(soup) == (3, 3) and soup.json_at("no_stock") == "true"
+  })
+}
+
+test "an undo doesn't bring back a trip's line, or a no_stock mark" with scenarios {
+  on_shift(shift => {
+    ann = shift.ann
+    _ = finish_trip(ann, start_trip(ann, 7, "B"), ["rice"])
+    trip = start_trip(ann, 7)
+    for sku in ["beans", "rice"] {
+      _ = put_out(ann, sku, 2)
+      undone = undo(ann, sku)
+      expect undone.json_at("trip_id") == "null" and undone.json_at("no_stock") == "false"
+    }
+
+    expect lines_in(ann.get(path_of(trip))) == "soup:3/3"
+    expect lines_in(start_trip(shift.bob, 7)) == "beans:2/2 rice:2/2"
+  })
+}
+
+test "an undo clears a flag only if what's left fits" with scenarios {
+  (capacity, flags) = each((5, ""), (4, "beans:0"))
+  on_shift(shift => {
+    _ = put_out(shift.ann, "beans", 2)
+    _ = save_product(shift.boss, "beans", capacity, 12)
+    expect level_and_pick(undo(shift.ann, "beans")) == (5, 0)
+    expect listed(shift.ann, "/flags") == flags
+  })
+}
+
+test "the largest restock can be taken back" with scenarios {
+  on_shift(shift => {
+    most = Int.max_value()
+    _ = save_product(shift.boss, "rice", most, 1)
+    expect level_and_pick(put_out(shift.ann, "rice", most)) == (most, 0)
+    restart()
+    expect level_and_pick(undo(shift.ann, "rice")) == (0, most)
+  })
+}
+
+test "a restock outlasts its recorder's session, but isn't theirs once they've left"
+    with scenarios {
+  on_shift(shift => {
+    for sku in ["beans", "soup"] { _ = put_out(shift.ann, sku, 1) }
+    move_clock(day * 400)
+    (boss, ann) = (signed_in("boss"), signed_in("ann"))
+    expect level_and_pick(undo(ann, "beans")) == (5, 2)
+
+    expect boss.delete("/staff/{id_of("ann")}").status() == 204
+    expect undo(ann, "soup").status() == 401 and undo(hire(boss, "ann"), "soup").status() == 403
+    expect level_and_pick(undo(boss, "soup")) == (3, 3)
+  })
+}
+
+test "a retry of a report that's been taken back isn't recorded again" with scenarios {
+  on_shift(shift => {
+    first = put_out(keyed(shift.ann, "report"), "beans", 2)
+    _ = undo(shift.ann, "beans")
+    expect put_out(keyed(shift.ann, "report"), "beans", 2).body == first.body
+    expect shift.levels() == [5, 3, 0]
+  })
+}
+
+test "whatever fails, an acknowledged undo is kept, and a retry isn't done twice" with scenarios {
+  on_shift(shift => {
+    for _ in 0..2 { _ = put_out(shift.ann, "soup", 1) }
+    ann = keyed(shift.ann, "undo")
+    undone = simulate(() => undo(ann, "soup"))
+    restart()
+
+    if undone.end is :status(200) { expect shift.levels() == [5, 9, 0] }
+    expect level_and_pick(undo(ann, "soup")) == (9, 2) and shift.levels() == [5, 9, 0]
+  })
+}
+
+test "of two undos that race, just one takes a restock back" with scenarios {
+  on_shift(shift => {
+    for _ in 0..2 { _ = put_out(shift.ann, "soup", 1) }
+    people = [shift.ann, shift.boss]
+    replies = simulate(only: [], () => tasks.map_index(2, i => undo(people[i], "soup")))
+    expect replies.count(reply => reply.status() == 200) == 1
+    expect replies.count(reply => has_nothing_to_undo(reply)) == 1
+    expect shift.levels() == [5, 9, 0]
+  })
+}
+
+test "an undo that races someone else's report never takes theirs back" with scenarios {
+  on_shift(shift => {
+    _ = put_out(shift.ann, "soup", 1)
+    (undone, reported) = simulate(
+      only: [],
+      () => tasks.all(() => undo(shift.ann, "soup"), () => put_out(shift.bob, "soup", 2)),
+    )
+
+    expect reported.status() == 200
+    expect (undone.status(), shift.levels()[1]) is (200, 15) | (403, 21)
+  })
+}
+
+test "an undo that races a count never takes from what was counted" with scenarios {
+  on_shift(shift => {
+    _ = put_out(shift.ann, "beans", 2)
+    (undone, _) = simulate(
+      only: [],
+      () => tasks.all(() => undo(shift.ann, "beans"), () => send_count(shift.scanner, "beans", 28)),
+    )
+
+    expect undone.status() == 200 or has_nothing_to_undo(undone)
+    expect shift.levels() == [28, 3, 0]
   })
 }
