@@ -3,7 +3,7 @@ import time
 import server/scenarios { Reply, TestClient, day, move_clock, power_loss, start, wait }
 import ./scenes {
   Store, add_scanner, listed, now, open_store, put_out, save_product, scanner_with, send_count,
-  send_dated_count, with_server,
+  send_dated_count, undo, with_server,
 }
 
 test "a count is answered with its pick, and replaces the one before" with scenarios {
@@ -201,7 +201,7 @@ test "a product that's removed and added again starts afresh" with scenarios {
 
 type Sold = Int where 0 <= it <= 12
 type Delay = Int where 1 <= it <= 3
-type Upset = nothing | power_cut | product_saved
+type Upset = nothing | power_cut | product_saved | mistake_undone
 
 // Customers buy some beans, and a scanner that's out of range counts what's left, and sends that
 // `delay` rounds later. Another may count the shelf too, and then the backroom puts out the pick.
@@ -243,6 +243,13 @@ test "however late counts arrive, a pick fits the real shelf" (rounds: [Round; 6
           start([])
         }
         :product_saved => expect save_product(store.boss, "beans", 30, 12).status() == 200
+        :mistake_undone => {
+          // The facing is widened for a moment, so that a case that never went out can be reported.
+          _ = save_product(store.boss, "beans", 42, 12)
+          expect put_out(store.boss, "beans", 1).status() == 200
+          expect undo(store.boss, "beans").status() == 200
+          _ = save_product(store.boss, "beans", 30, 12)
+        }
       }
     }
   })

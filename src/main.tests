@@ -122,13 +122,21 @@ type Few = Int where 0 <= it <= 40
 type Pack = Int where 1 <= it <= 12
 type Load = Int where 1 <= it <= 4
 type Age = Int where -1 <= it <= 4  // in minutes, and negative if the scanner's clock is fast
-type Step = count(Few) | dated_count(Few, Age) | restock(Load) | resize(Few, Pack) | lose_power
+
+type Step =
+  | count(Few)
+  | dated_count(Few, Age)
+  | restock(Load)
+  | undo
+  | resize(Few, Pack)
+  | lose_power
 
 test "the lists follow a plain model of a shelf" (steps: [Step; 8]) with scenarios {
   with_server(() => {
     store = open_store()
     var capacity = 30, pack_size = 12, level: Int? = none
     var counted_at = Moment.epoch(), restocked_at = Moment.epoch()
+    var before_restock: (Int, Moment)? = none  // The level and the time that an undo goes back to.
     for step in steps {
       // Each step is taken half way through a minute of its own, and scanners give whole minutes.
       // So two counts can tie, and how long a request takes doesn't matter.
@@ -139,6 +147,7 @@ test "the lists follow a plain model of a shelf" (steps: [Step; 8]) with scenari
           expect send_count(store.scanner, "beans", units).status() == 200
           level = units
           counted_at = now()
+          before_restock = none
         }
         :dated_count(units, age) => {
           at = minute - 1m * age
@@ -149,14 +158,26 @@ test "the lists follow a plain model of a shelf" (steps: [Step; 8]) with scenari
             expect status == 200
             level = units
             counted_at = if age < 0 { now() } else { at }
+            before_restock = none
           }
         }
         :restock(cases) => {
           status = put_out(store.boss, "beans", cases).status()
           if level is some(units) and units + cases * pack_size <= capacity {
             expect status == 200
+            before_restock = (units, restocked_at)
             level = units + cases * pack_size
             restocked_at = now()
+          } else {
+            expect status == 409
+          }
+        }
+        :undo => {
+          status = undo(store.boss, "beans").status()
+          if before_restock.take() is some((units, at)) {
+            expect status == 200
+            level = units
+            restocked_at = at
           } else {
             expect status == 409
           }
@@ -282,6 +303,8 @@ fn set_up_team(name: Str) -> Customer {
     _ = send_count(scanner, sku, units)
   }
 
+  _ = put_out(worker, "{name}-beans", 2)
+  expect undo(worker, "{name}-beans").status() == 200
   _ = put_out(worker, "{name}-beans", 1)
   for sku in ["{name}-rice", "{name}-soup"] {
     _ = save_product(boss, sku, 20, 10, name)

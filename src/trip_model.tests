@@ -1,8 +1,8 @@
-// Compares the server with a plain model of trips, which is written from the rules in README.md.
+// Compares the server with a plain model of trips and undo, which is written from their rules.
 import server/scenarios { Reply, TestClient, power_loss, start }
 import ./scenes {
   Store, hire, id_of, lines_in, listed, open_store, put_out, save_product, send_count, start_trip,
-  with_server,
+  undo, with_server,
 }
 
 type Item = beans | corn | peas | rice
@@ -20,13 +20,25 @@ type Step =
   | count(Item, Few)
   | sell_out(Item)
   | restock(Person, Item, Load)
+  | undo(Person, Item)
+  | manager_undo(Item)
   | set_off(Person, Trolley, Aisle?)
   | finish(Person, Item?)
   | cancel(Person)
   | replace(Person)
   | lose_power
 
-data ModelShelf { place: Place, capacity: Int, pack: Int, level: Int?, no_stock: Bool = false }
+// `person` is none once they've left.
+data Report { person: Person?, level_before: Int? }
+
+data ModelShelf {
+  place: Place,
+  capacity: Int,
+  pack: Int,
+  level: Int?,
+  no_stock: Bool = false,
+  report: Report? = none,
+}
 
 fn ModelShelf.pick(self) -> Int {
   var level = @level else return 0, cases = 0
@@ -34,7 +46,8 @@ fn ModelShelf.pick(self) -> Int {
   cases
 }
 
-fn ModelShelf.put_out(edit self, cases: Int) {
+fn ModelShelf.put_out(edit self, person: Person, cases: Int) {
+  if cases > 0 { @report = Report { person, level_before: @level } }
   @level = @level.map(level => level + cases * @pack)
   @no_stock = false
 }
@@ -72,7 +85,16 @@ fn Model.restock(edit self, person: Person, item: Item, cases: Int) -> Str {
   }
 
   @trips.retain((_, lines) => not lines.is_empty())
-  if edit @shelves.get(item) is some(shelf) { shelf.put_out(cases) }
+  if edit @shelves.get(item) is some(shelf) { shelf.put_out(person, cases) }
+  "200"
+}
+
+// With no person, it's the manager who asks.
+fn Model.undo(edit self, person: Person?, item: Item) -> Str {
+  was = @shelves.get(item) else return "404"
+  report = was.report else return "nothing_to_undo"
+  if person is not none and person != report.person { return "403" }
+  @shelves[item] = ModelShelf { ..was, level: report.level_before, report: none }
   "200"
 }
 
@@ -98,7 +120,11 @@ fn Model.finish(edit self, person: Person, missing: Item?) -> Str {
   if missing is some(item) and not lines.has(item) { return "400" }
   for item, taken in copy lines {
     edit shelf = @shelves.get(item) else panic("it's stocked")
-    if item == missing { shelf.no_stock = true } else { shelf.put_out(min(taken, shelf.pick())) }
+    if item == missing {
+      shelf.no_stock = true
+    } else {
+      shelf.put_out(person, min(taken, shelf.pick()))
+    }
   }
 
   @end_trip(person)
@@ -124,11 +150,13 @@ fn Model.take_step(edit self, step: Step) -> Text {
     }
     :count(item, units) => {
       was = @shelves.get(item) else return "404"
-      @shelves[item] = ModelShelf { ..was, level: units, no_stock: false }
+      @shelves[item] = ModelShelf { ..was, level: units, no_stock: false, report: none }
       "200"
     }
     :sell_out(item) => @take_step(:count(item, 0))
     :restock(person, item, cases) => @restock(person, item, cases)
+    :undo(person, item) => @undo(person, item)
+    :manager_undo(item) => @undo(none, item)
     :set_off(person, max_cases, aisle) => @set_off(person, max_cases, aisle?.name else "")
     :finish(person, missing) => @finish(person, missing)
     :cancel(person) => {
@@ -138,6 +166,10 @@ fn Model.take_step(edit self, step: Step) -> Text {
     }
     :replace(person) => {
       @end_trip(person)
+      for _, edit shelf in @shelves {
+        if edit shelf.report is some(report) and report.person == person { report.person = none }
+      }
+
       "204"
     }
     :lose_power => "200"
@@ -166,6 +198,8 @@ fn Server.take_step(edit self, step: Step) -> Reply {
     :count(item, units) => send_count(@store.scanner, item.name, units)
     :sell_out(item) => send_count(@store.scanner, item.name, 0)
     :restock(person, item, cases) => put_out(@people[Int(person)], item.name, cases)
+    :undo(person, item) => undo(@people[Int(person)], item.name)
+    :manager_undo(item) => undo(@store.boss, item.name)
     :set_off(person, max_cases, aisle) => {
       trip = start_trip(@people[Int(person)], max_cases, aisle?.name)
       if trip.status() == 201 { @trip_paths[Int(person)] = "/trips/{trip.text_at("id")}" }
@@ -222,18 +256,29 @@ const opening: List<Step> = [
   :sell_out(:rice),
 ]
 
-test "trips follow a plain model" (first: Trolley, steps: [Step; 14]) with scenarios {
+fn expect_model_followed(steps: [Step]) {
   with_server(() => {
     store = open_store()
     expect store.boss.delete("/products/beans").status() == 204  // The model starts empty.
     people = Person.all.map(person => hire(store.boss, person.name))
     var server = Server { store, people, trip_paths: ["/trips/none", "/trips/none"] }
     var model = Model {}
-    for index, step in opening + [Step.set_off(:ann, first, none)] + steps[..] {
+    for index, step in opening + steps {
       reply = server.take_step(step)
       outcome = if reply.status() == 409 { reply.text_at("error") } else { "{reply.status()}" }
       expect outcome == model.take_step(step)
       if index >= opening.size { expect_same(server, model) }
     }
   })
+}
+
+test "trips follow a plain model" (first: Trolley, steps: [Step; 14]) with scenarios {
+  expect_model_followed([Step.set_off(:ann, first, none)] + steps[..])
+}
+
+// Every shelf starts with a restock to take back, and some of them are on Bob's trip.
+test "undos follow a plain model" (first: Trolley, steps: [Step; 10]) with scenarios {
+  reports = Item.all.map(item => Step.restock(:ann, item, 1))
+  undos = Item.all.flat_map(item => [Step.undo(:ann, item), :manager_undo(item)])
+  expect_model_followed(reports + [Step.set_off(:bob, first, none)] + steps[..] + undos)
 }
