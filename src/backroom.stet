@@ -113,6 +113,40 @@ fn undo(caller: SignedIn<Text>, request: Request, sku: Sku) -> Response {
 }
 
 fn save_undo(edit state: State, tx: Tx, sku: Sku) -> ShelfView {
+  spec before = (old state).shelves.row(sku)
+
+  // Whoever recorded the latest restock can always take it back, and so can a manager.
+  claim succeeds
+    == (before?.count?.undoable is some(restock)
+      and scanner_of(tx) is none
+      and (restock.staff_id == tx.user_id or tx.role >= manager_role))
+  claim if fails { state == old state }
+
+  // No other shelf changes, and no trip does.
+  claim state.shelves.differs_only_at((old state).shelves, sku) and state.trips == (old state).trips
+
+  // Just its units come off, there's nothing more to undo, and the reply shows what's left.
+  claim if succeeds {
+    before is some(was)
+      and was.count is some(earlier)
+      and earlier.undoable is some(restock)
+      and state.shelves.row(sku) is some(shelf)
+      and shelf.count is some(count)
+      and count.on_shelf == earlier.on_shelf - restock.added
+      and count.undoable is none
+      and shelf.restocked_at == restock.previous_at
+      and (shelf.product, shelf.line, shelf.no_stock) == (was.product, was.line, was.no_stock)
+      and result == views.of_shelf(sku, shelf)
+  }
+
+  // What a scanner saw is never taken away, so nobody is sent out with cases that won't fit.
+  claim if succeeds {
+    before?.count is some(earlier)
+      and result.count is some(count)
+      and count.units == earlier.units
+      and earlier.units <= count.on_shelf <= earlier.on_shelf
+  }
+
   var shelf = error.found(state.shelves.get(sku))
   latest = shelf.undoable()
     else fail error.conflict("This shelf has no restock to take back.", code: "nothing_to_undo")

@@ -140,6 +140,24 @@ pub fn Shelf.undo(edit self) {
   @restocked_at = restock.previous_at
 }
 
+// A report that's taken back leaves the same pick, and the same counts out of date, as if it had
+// never been made.
+pub proof fn undo_reverses_restock(was: Shelf, cases: SomeCases, staff_id: Text, now: Moment) {
+  claim if restocked_and_undone(was, cases, staff_id, now) is some(shelf) {
+    shelf.count?.on_shelf == was.count?.on_shelf
+      and shelf.pick() == was.pick()
+      and shelf.undoable() is none
+      and every at: Moment { shelf.outdates(at) == was.outdates(at) }
+  }
+}
+
+spec fn restocked_and_undone(was: Shelf, cases: SomeCases, staff_id: Str, now: Moment) -> Shelf? {
+  var shelf = was
+  if not shelf.restock(cases, staff_id, now) { return none }
+  shelf.undo()
+  shelf
+}
+
 // Takes the shelf off its trip, with the cases that are due recorded as put out, unless the
 // backroom had none.
 pub fn Shelf.finish_line(edit self, no_stock: Bool, staff_id: Str, now: Moment) {
@@ -169,6 +187,8 @@ pub spec fn Shelf.is_finished_from(
     and count.on_shelf == earlier.on_shelf + was.cases_due() * @product.pack_size
     and (count.units, count.at) == (earlier.units, earlier.at)
     and count.scanner_id == earlier.scanner_id
-    and count.undoable?.staff_id == staff_id
+    and count.undoable is some(restock)
+    and (restock.staff_id, restock.previous_at) == (staff_id, was.restocked_at)
+    and restock.added == count.on_shelf - earlier.on_shelf
     and @restocked_at == max(now, was.restocked_at else now)
 }

@@ -80,6 +80,9 @@ spec fn has_only_lost_trips(state: State, before: State) -> Bool {
     and state.shelves.has_same_origin(before.shelves)
     and state.trips.has_same_origin(before.trips)
     and every sku: Text {
+      state.shelves.row(sku)?.count == before.shelves.row(sku)?.count
+    }
+    and every sku: Text {
       if state.shelves.row(sku)?.line is some(line) {
         line == before.shelves.row(sku)?.line
           and identical(state.trips.row(line.trip_id), before.trips.row(line.trip_id))
