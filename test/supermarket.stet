@@ -1,6 +1,6 @@
 // Runs the built server at a supermarket's size: every product is saved and counted, the server is
-// killed, and the whole pick list is read back and put out by trips. Names and locations are as
-// long as they may be.
+// killed, and the whole pick list is read back and put out by trips. After another kill, some of
+// that is undone. Names and locations are as long as they may be.
 import exec
 import json { Json }
 import settings
@@ -9,6 +9,7 @@ import web
 
 const product_count = 50_000
 const trolley_size = 200
+const undo_count = 2_000
 const password = "a long password"
 
 data Session is Json { token: Text }
@@ -84,17 +85,40 @@ fn finish_trip(boss: web.Client, trip: Trip, no_stock: List<Text>) -> Trip {
   boss.post_json<Trip>("/trips/{trip.id}/finish", json.object().put("no_stock", no_stock).finish())
 }
 
-// Every trolley but the last is full, and between them they bring out just the picks.
-fn put_everything_out(boss: web.Client) {
-  var put_out = Map<Int, Int>()
+// Every trolley but the last is full, and between them they bring out just the picks. Returns each
+// product with the cases of its last restock.
+fn put_everything_out(boss: web.Client) -> List<(Int, Int)> {
+  var put_out = Map<Int, Int>(), last_restocks = Map<Int, Int>()
   for _ in 0..expected_picks().sum(((_, cases)) => cases).ceil_div(trolley_size) {
     for line in finish_trip(boss, start_trip(boss), []).lines {
       put_out.get_or_insert(product_of(line.sku), 0) += line.cases
+      last_restocks[product_of(line.sku)] = line.cases
     }
   }
 
   if put_out != Map.of_pairs(expected_picks()) { panic("the trips brought out the wrong cases") }
   if not read_picks(boss).is_empty() { panic("a pick is left over") }
+  last_restocks.map((product, cases) => (product, cases)).sorted()
+}
+
+// Each of these restocks is taken back, and reported again. A pick that was split between two
+// trips only gets its second part back.
+fn undo_and_report_again(boss: web.Client, last_restocks: [(Int, Int)]) {
+  undone = tasks.map_index(last_restocks.size, max_tasks: 64, i => {
+    (product, _) = last_restocks[i]
+    shelf = boss.request("/products/{product.zero_pad(64)}/undo", web.Request { method: "POST" })
+    (product, json.decode<Shelf>(shelf.body).pick.cases)
+  })
+
+  if undone != last_restocks or read_picks(boss) != undone {
+    panic("the undos brought back the wrong picks")
+  }
+
+  _ = tasks.map_index(undone.size, max_tasks: 64, i => {
+    (product, cases) = undone[i]
+    report = json.object().put("cases", cases)
+    boss.post_json<Shelf>("/products/{product.zero_pad(64)}/restocks", report.finish())
+  })
 }
 
 // The longest trip has a line for each case, and the longest finish has no stock of any.
@@ -132,7 +156,11 @@ fn main() {
   _ = exec.stop(server, :kill, 0s)
   server = start()
   if read_picks(boss) != expected_picks() { panic("the pick list is wrong") }
-  put_everything_out(boss)
+  last_restocks = put_everything_out(boss)
+
+  _ = exec.stop(server, :kill, 0s)
+  server = start()
+  undo_and_report_again(boss, last_restocks.first_items(undo_count))
   take_longest_trip(boss, scanner)
   if exec.stop(server, :term, 10s) is not :exited(0) { panic("the server didn't stop cleanly") }
 }
