@@ -37,6 +37,7 @@ Count the shelf, read the pick list, and report the cases that were put out.
 | `GET /flags` | staff | The shelves that are over capacity, by location |
 | `GET /updates` | staff | Server-sent events: `changed` at once, and whenever a shelf or a trip changes. Read the lists again at each. It ends when the session does |
 | `POST /products/:sku/restocks` `{cases}` | staff | Takes cases that were put out off the pick. More than the pick gets 409 `no_room` |
+| `POST /products/:sku/undo` | whoever recorded it, or a manager | Takes back the shelf's latest restock. If there's none, it's 409 `nothing_to_undo` |
 | `POST /trips` `{max_cases, aisle}` | staff | Starts the caller's trip. `aisle` is optional |
 | `GET /trips`, `GET /trips/:id` | staff | Every open trip, oldest first, as `{trips}`, or one |
 | `POST /trips/:id/finish` `{no_stock}` | its holder | Records the trip's cases as put out, and ends it. `no_stock` is optional |
@@ -59,7 +60,7 @@ Managers are staff too. A shelf looks like this, and its `count` and `pick` are 
 
 - `on_shelf` is the counted `units` plus what has been put out since. `room_left` is the gap that the pick leaves, because part of a case is held back.
 - A list of shelves is `{items, next}`, with 200 to a page. Pass `next` as `?from=` for the following page, and `?limit=` for up to 1,000.
-- Send an `idempotency-key` header with each count and restock, and when you start or finish a trip, so that a retry within a day isn't applied twice. A retry of one that was accepted gets its first answer.
+- Send an `idempotency-key` header with each count, restock and undo, and when you start or finish a trip, so that a retry within a day isn't applied twice. A retry of one that was accepted gets its first answer.
 
 ## Trips
 A trip is a trolley of picks that nobody else will fetch. Count the beans at 5 again, and start one.
@@ -92,9 +93,24 @@ That has limits:
 - Cases that were put out before a trip was canceled aren't recorded, so they're asked for again until the shelf is counted.
 - A retry of a start gets its first answer, even if the trip has changed or ended since, so read the trip again.
 
+## Undoing a restock
+If the wrong shelf was reported, or a trip was finished with cases still on the trolley, take that shelf's restock back. After the trip above, this leaves the beans at 5, with a pick of 2.
+
+    curl 127.0.0.1:8080/products/beans/undo -X POST --oauth2-bearer $TOKEN
+
+The units that the restock added come off `on_shelf`, even if the pack size has changed since, and the answer is the shelf. If some of the cases did go out, report those again.
+- There's one step of undo. Once a restock is taken back, the one before it can't be, though a new one can.
+- Any member of staff gets 409 `nothing_to_undo` if the shelf has no restock, **if it's been counted since,** or if its restock was saved by a version without undo. Otherwise, anyone but its recorder or a manager gets 403.
+- The mistaken report no longer makes a late count out of date. An earlier restock still does.
+- No trip is reopened, and no line is put back. A shelf that's on a trip stays on it, with the same `taken`, and `no_stock` stays as it is.
+
+That has limits:
+- An undo takes back whichever restock is the latest when it arrives. So a manager's can take back one that was reported a moment before, and so can a retry with no `idempotency-key`.
+- A retry of a report gets its first answer even after an undo, and records nothing. To report the shelf again, use a new key.
+
 ## Counts that arrive late
 A scanner that may hold counts back should send `at`, the time at which the shelf was counted, such as `2026-01-05T09:00:00Z` or `2026-01-05T10:00:00+01:00`. One that can't be read, or has no zone, gets 400. The shelf's `count.at` shows it in UTC.
-- A count is out of date if its `at` is earlier than the shelf's present count, or than the time at which a restock of that shelf was last reported. It changes nothing, and the shelf should be counted again. An equal time isn't earlier, and neither a count's age nor a change to the product matters.
+- A count is out of date if its `at` is earlier than the shelf's present count, or than the time at which a restock of that shelf was last reported, leaving out any that were undone. It changes nothing, and the shelf should be counted again. An equal time isn't earlier, and neither a count's age nor a change to the product matters.
 - A count with no `at` is dated on arrival, and is never out of date. One whose `at` is later than its arrival is treated as having none.
 
 That has limits:
@@ -119,14 +135,18 @@ Removing a manager ends their sessions and their open invitations. But scanners'
 - The pick list holds exactly the shelves that a case fits on and that aren't on a trip, and the flags exactly those that are over capacity. Each item on a page describes a stored shelf.
 - The record that's built for a trip's reply has a line for each of its shelves, and for no other. A line's `cases` are the most that fit on the shelf as it's now recorded, up to what was `taken`.
 - A finish is accepted exactly when it's the holder's and `no_stock` names only the trip's shelves. It ends the trip, records every line's `cases` or marks it `no_stock`, and touches no other shelf. Its reply's `cases` are those that were recorded. A refused one changes nothing.
+- An undo is accepted exactly when the shelf has a restock to take back, and the caller recorded it or is a manager. It takes off just the units that were added, never goes below what was counted, and leaves nothing more to undo. It touches no other shelf and no trip, and a refused one changes nothing.
+- A restock that's followed by its undo leaves the same pick, and the same counts out of date, as before it.
 - Canceling a trip takes its shelves off it, and changes nothing else about any shelf. Someone who's removed from the staff is left with no trip.
 
 **Proved of every route,** including any that's added later:
 - A shelf keeps its count until its product is removed.
 - Only a scanner saves a new count, in its own name and dated no later than it arrived, with no earlier restock carried over.
 - A count that's dated before its arrival is never earlier than the one that it replaces, or than the shelf's last restock.
-- Each restock's time is saved. Nothing else changes that time, it never goes back, and it stays until the product is removed.
-- Any other change to a count leaves what was counted alone, only adds whole cases, and doesn't overfill the shelf.
+- Each restock's time is saved. Only its undo puts back the time from before it. Otherwise that time never goes back, nothing else changes it, and it stays until the product is removed.
+- Any other change to a count is a restock or an undo, and leaves what was counted alone.
+- A restock only adds whole cases, doesn't overfill the shelf, and is saved with who recorded it and what it added.
+- Only the latest restock since the count is taken back, once at most, and only by whoever recorded it or a manager. That takes off just what it added, and leaves the shelf's product, line and `no_stock` alone.
 - A shelf is on one trip at most, and only on one that's open. It joins when the trip starts, and until it leaves, its `taken` and its pack size stay the same and its product isn't removed.
 - A trip is in the name of whoever started it. Only they restock its shelves, by no more than was taken, and that takes the shelf off the trip, so no line is recorded twice.
 - Each change to a shelf or a trip raises the revision that screens watch.
@@ -141,6 +161,7 @@ It's also proved that the routes in src/staff.stet and src/scanners.stet, and th
 **Only tested:**
 - That the routes pass on the numbers and times that they're sent, read the right list, and turn its records into JSON.
 - That an out-of-date count is answered with `stale_count`, sends no event, and is still refused after a restart.
+- Which status a refused undo gets, and that a restock can still be taken back after a restart.
 - That a pick fits the real shelf, however late dated counts arrive, if the clocks are right and restocks are reported at once.
 - Which picks a new trip loads and how many, the order of trips and their lines, who may cancel one, and that one ends with its last line.
 - That someone who's removed while they're starting a trip is left with none.
@@ -150,5 +171,5 @@ It's also proved that the routes in src/staff.stet and src/scanners.stet, and th
 - Invitations, resets and sessions, and when each ends.
 - That no reply tells an outsider whether an address has an account. How long a reply takes isn't compared.
 - That a key, a token, a code or a password isn't logged, even from a request that's refused for having it in the wrong place. With `SMTP=log`, codes are.
-- That acknowledged counts, restocks and trips survive crashes, races and retries, and that a crash never leaves a finish half saved.
-- The built server with 50,000 products, and trips of 200 lines.
+- That acknowledged counts, restocks, undos and trips survive crashes, races and retries, and that a crash never leaves a finish half saved.
+- The built server with 50,000 products, trips of 200 lines, and 2,000 undos.
