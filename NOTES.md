@@ -24,7 +24,7 @@
 - There is one store, and a product has one shelf.
 - A product that's removed and added again is a new shelf. So a count from before the removal is taken, and can ask for cases that are already out. A restock from before it can't be taken back.
 - A count that says it's older than the shelf's count or restock is refused even after the server's clock is set back. So once a fast server clock is put right, a shelf that was restocked meanwhile takes only counts with no `at` until that time comes round, or that restock is taken back.
-- Only a trip reserves a pick. Without one, staff report the cases that they've put out, and it shrinks by that many. So each of these leaves a shelf's record wrong until it's next counted, or the report is taken back:
+- Only a trip reserves a pick. Without one, staff report the cases that they've put out, and it shrinks by that many. So each of these leaves a shelf's record wrong until it's next counted, though an undo can put the last two right:
   - Two people set off with the same pick, or a count shrinks it while they're on their way. A report of more than is left is refused whole, so the rest is still asked for. A refused report makes no count out of date.
   - The shelf is counted after the cases go out, but before they're reported. If they'd fit again they're added again, and a real gap gets no pick.
   - The pack size is changed before the report, which is then taken at the new size.

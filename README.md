@@ -162,7 +162,7 @@ It's also proved that the routes in src/staff.stet and src/scanners.stet, and th
 - That the routes pass on the numbers and times that they're sent, read the right list, and turn its records into JSON.
 - That an out-of-date count is answered with `stale_count`, sends no event, and is still refused after a restart.
 - Which status a refused undo gets, and that a restock can still be taken back after a restart.
-- That a pick fits the real shelf, however late dated counts arrive, if the clocks are right and restocks are reported at once.
+- That a pick fits the real shelf, however late dated counts arrive, if the clocks are right, restocks are reported at once, and only mistaken ones are undone.
 - Which picks a new trip loads and how many, the order of trips and their lines, who may cancel one, and that one ends with its last line.
 - That someone who's removed while they're starting a trip is left with none.
 - The order of the lists, and that their pages hold all of the list's shelves and no others.
