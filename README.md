@@ -125,47 +125,55 @@ Removing a manager ends their sessions and their open invitations. But scanners'
 3. Look through `GET /staff`, and remove any account that you don't know. They may have accepted an invitation to a second address of their own.
 
 ## What's proved, and what's tested
-**Proved,** for every count, capacity and pack size:
+**Proved of picks and lists,** for every count, capacity and pack size:
 - A pick is a whole number of cases, never negative, and the most that fit. So it never takes a shelf past its capacity, and a gap of a pack or more gets at least one case.
 - A shelf is flagged exactly when it's over capacity, and then picks nothing.
-- Both of those hold of the record that's built for a reply. It has the stored shelf's SKU, name, location and count, and its `room_left` is just what the pick leaves.
-- A scanner's count of a known product is accepted exactly when it has no `at`, or one that's no earlier than the shelf's count and its last restock. It then replaces the one before, and is dated at its `at` or its arrival, whichever is earlier. A refused one changes nothing.
-- Reporting cases is accepted exactly when the shelf has been counted, they fit, and any trip that it's on is the caller's and took that many. It takes just that many off the pick, and the shelf off the trip. Any count from before the report is then out of date.
-- Saving a product is refused exactly when it changes the pack size of a shelf that's on a trip. It leaves the count, the time of the last restock, the trip's line and `no_stock` as they were. A count or a report clears `no_stock`. None of those three changes touches another shelf.
-- The pick list holds exactly the shelves that a case fits on and that aren't on a trip, and the flags exactly those that are over capacity. Each item on a page describes a stored shelf.
-- The record that's built for a trip's reply has a line for each of its shelves, and for no other. A line's `cases` are the most that fit on the shelf as it's now recorded, up to what was `taken`.
-- A finish is accepted exactly when it's the holder's and `no_stock` names only the trip's shelves. It ends the trip, records every line's `cases` or marks it `no_stock`, and touches no other shelf. Its reply's `cases` are those that were recorded. A refused one changes nothing.
-- An undo is accepted exactly when the shelf has a restock to take back, and the caller recorded it or is a manager. It takes off just the units that were added, never goes below what was counted, and leaves nothing more to undo. It touches no other shelf and no trip, and a refused one changes nothing.
-- A restock that's followed by its undo leaves the same pick, and the same counts out of date, as before it.
-- Canceling a trip takes its shelves off it, and changes nothing else about any shelf. Someone who's removed from the staff is left with no trip.
+- A shelf is shown with its stored SKU, name, location and count, and with that pick and flag. Its `room_left` is the gap that the pick leaves.
+- The stored pick list has exactly the shelves that a case fits on and that aren't on a trip. The stored flags have exactly those that are over capacity. Reading either out in pages, with nothing missing or extra, is only tested.
+- A trip is shown with a line for each of its shelves, and for no other. A line's `cases` are the most that now fit, up to what was `taken`.
+
+**Proved of each action,** given a well-formed request from someone who may use its route:
+- **A count** of a known product is accepted unless its `at` is earlier than the shelf's count or last restock. It replaces the count before, and clears `no_stock`. It's dated at its `at` or its arrival, whichever is earlier.
+- **A report** is accepted exactly when the shelf has been counted, the cases fit, and any trip that it's on is the caller's and took at least that many. It takes just those cases off the pick, takes the shelf off the trip, and clears `no_stock`. A count that's dated before it is then out of date.
+- **An undo** is accepted exactly when the shelf has a restock to take back, and the caller recorded it or is a manager. It takes off just the units that were added, never goes below what was counted, leaves nothing more to undo, and changes no trip. Straight after a restock, it leaves the same pick, and the same counts out of date, as before that restock.
+- **Saving a product** is refused only if it changes the pack size of a shelf that's on a trip. It leaves the shelf's count, restocks, trip and `no_stock` as they were.
+- **A finish** is accepted exactly when it's the holder's, and `no_stock` names only the trip's shelves. It ends the trip, and records each line's `cases` or marks it `no_stock`. Each line in its reply has the `cases` that were recorded. That the reply leaves no line out is only tested.
+- **Canceling a trip** takes its shelves off it, and changes nothing else about them. Someone who's removed from the staff is left with no trip.
+- A count, a report, an undo or a saved product changes no other shelf, and a finish or a cancel changes only its trip's.
+- A refused count, report, undo or finish changes nothing.
+
+Both lists are about the functions that do the work. It's only tested that each route calls the right one with what it was sent, changes nothing else, and sends back its answer.
 
 **Proved of every route,** including any that's added later:
-- A shelf keeps its count until its product is removed.
-- Only a scanner saves a new count, in its own name and dated no later than it arrived, with no earlier restock carried over.
+- A shelf that has been counted never goes back to having no count, unless its product is removed.
+- Only a scanner saves a new count, in its own name and dated no later than it arrived. Cases that were put out earlier aren't added to it.
 - A count that's dated before its arrival is never earlier than the one that it replaces, or than the shelf's last restock.
-- Each restock's time is saved. Only its undo puts back the time from before it. Otherwise that time never goes back, nothing else changes it, and it stays until the product is removed.
-- Any other change to a count is a restock or an undo, and leaves what was counted alone.
-- A restock only adds whole cases, doesn't overfill the shelf, and is saved with who recorded it and what it added.
-- Only the latest restock since the count is taken back, once at most, and only by whoever recorded it or a manager. That takes off just what it added, and leaves the shelf's product, line and `no_stock` alone.
-- A shelf is on one trip at most, and only on one that's open. It joins when the trip starts, and until it leaves, its `taken` and its pack size stay the same and its product isn't removed.
-- A trip is in the name of whoever started it. Only they restock its shelves, by no more than was taken, and that takes the shelf off the trip, so no line is recorded twice.
-- Each change to a shelf or a trip raises the revision that screens watch.
+- Between counts, only a restock or an undo changes `on_shelf`, and neither changes what was counted.
+- A restock only adds whole cases, and doesn't overfill the shelf. It's saved with who recorded it, and what it added.
+- A shelf keeps the time of its last restock until its product is removed. That time only goes back at an undo, to what it was before that restock.
+- Only the latest restock since the count is taken back, once at most, and only by whoever recorded it or a manager. That takes off just what it added, and leaves the shelf's product, trip and `no_stock` alone.
+- A shelf is on one trip at most, and only on one that's open. It joins when the trip starts. Until it leaves, its `taken` and its pack size stay the same, and its product isn't removed.
+- A trip belongs to whoever started it. Only they restock its shelves, by no more than was taken. That takes the shelf off the trip, so no line is recorded twice.
+- Each change to a shelf or a trip raises the counter that `GET /updates` watches.
 - Only `/login`, `/forgot`, `/reset` and `/healthz` can be used without signing in.
 
-It's also proved that the routes in src/staff.stet and src/scanners.stet, and those that write in src/products.stet, ask for a manager. The limits in package.stet keep inviting, removing and making keys in the first two.
+It's also proved that the routes for staff and scanners, and those that change a product, are marked as being for managers. That the server then refuses other staff is only tested.
 
-**Where the proofs stop.** They trust the library's store, and its word for who is calling and in what role. They're about calls that return, and a change that's accepted can still fail to be saved, as on a full disk. The rules on every route don't look back at counts that were saved before them. And they're about the shelf as it's recorded: a late count with no `at`, a wrong clock or a late report can make that differ from the real one, as described above and in NOTES.md.
+**Where the proofs stop:**
+- They're about the shelf as it's recorded. A late count with no `at`, a wrong clock, a late report or a mistaken undo can make that differ from the real one, as described above and in NOTES.md.
+- They don't rule out a server error. A change that's accepted can also fail to be saved, as on a full disk.
+- They trust Stet's server library to store the data, and to say who is calling and in what role.
+- The rules on every route cover new changes, and don't check what an earlier version saved.
 
 **Checked on every change,** and tested: only a manager changes a product, only staff put cases out, and nobody has two open trips.
 
-**Only tested:**
-- That the routes pass on the numbers and times that they're sent, read the right list, and turn its records into JSON.
+**Only tested,** besides what's named above:
 - That an out-of-date count is answered with `stale_count`, sends no event, and is still refused after a restart.
 - Which status a refused undo gets, and that a restock can still be taken back after a restart.
 - That a pick fits the real shelf, however late dated counts arrive, if the clocks are right, restocks are reported at once, and only mistaken ones are undone.
 - Which picks a new trip loads and how many, the order of trips and their lines, who may cancel one, and that one ends with its last line.
 - That someone who's removed while they're starting a trip is left with none.
-- The order of the lists, and that their pages hold all of the list's shelves and no others.
+- The order of the lists.
 - That events reach the screen, and stop when its session ends.
 - That a scanner's key opens no other route, and that someone who has left or a revoked scanner stays out, even in the middle of a request or after a restart. A manager's open invitations end when they leave, but the keys that they made don't.
 - Invitations, resets and sessions, and when each ends.
