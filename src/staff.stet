@@ -52,6 +52,9 @@ fn invite(manager: Staff<Text>, request: Request, hire: NewHire) -> Response {
 
 // Nobody may remove themselves, so the store always keeps a manager.
 fn remove(manager: Staff<Text>, request: Request, id: Str) -> Response {
+  // Going through everyone would take longer with each person whom the leaver had added.
+  claim members.Members.list never called
+
   database.write(request, manager, (state, tx) => {
     if id == tx.user_id {
       fail error.conflict("Another manager has to remove you.", code: "self")

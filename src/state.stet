@@ -5,6 +5,9 @@ import ./shelf { Count, Product, Restock, Shelf }
 
 pub const manager_role = 1
 
+// The most unaccepted invitations that a manager may have. One change can end this many quickly.
+pub const max_invitations = 1_000
+
 // The id of the scanner that's making this change, if it's a scanner that is.
 pub fn scanner_of(tx: Tx) -> Str? { tx.user_id.strip_prefix("key:") }
 
@@ -76,13 +79,19 @@ pub TripIndexes is store.Indexes<Text, Trip> {
   fn add_keys(edit self, _id: Text, trip: Trip) { @holder.add_unique(trip.staff_id) }
 }
 
+pub data InvitationIndexes { sender: store.Index<Text> }
+
+pub InvitationIndexes is store.Indexes<Text, Text> {
+  fn add_keys(edit self, _invitee: Text, sender: Text) { @sender.add(sender) }
+}
+
 pub type State {
   pub shelves: store.Table<Text, Shelf, store.InMemory, ShelfIndexes> = store.Table(),  // by SKU
   pub trips: store.Table<Text, Trip, store.InMemory, TripIndexes> = store.Table(),  // by id
   pub readonly revision: Int = 0,  // It goes up with each change to a shelf or a trip.
 
   // Under a member's id, the id of the manager who last invited them.
-  pub invited_by: store.Table<Text, Text> = store.Table(),
+  pub invited_by: store.Table<Text, Text, store.InMemory, InvitationIndexes> = store.Table(),
 }
 
 pub State is store.Tables
@@ -116,6 +125,10 @@ pub fn State.line_count(self, trip_id: Str) -> Int { @shelves.count_by(it => it.
 
 pub fn State.indexed_shelf(self, sku: Str) -> Shelf {
   @shelves.get(sku) else panic("an index only has the SKUs of stored shelves")
+}
+
+pub fn State.invitation_count(self, sender: Str) -> Int {
+  @invited_by.count_by(it => it.sender, sender)
 }
 
 // The id of this person's open trip.
@@ -185,7 +198,7 @@ pub State is saved_state.Stored {
 
   fn rules(before: State, after: State, edit tx: Tx) {
     // A new table won't compile until it's listed here.
-    State { shelves, trips, revision, invited_by: _ } = after
+    State { shelves, trips, revision, invited_by } = after
 
     same_products =
       shelves.all_changes(before.shelves, (_, was, now) => was?.product == now?.product)
@@ -265,6 +278,17 @@ pub State is saved_state.Stored {
       "only staff put cases out",
       all_restocks(before, after, tx, (_, _, _) => is_staff),
     )
+
+    // Otherwise a manager could leave more to clear up than their removal has time for.
+    invitations_limited = invited_by.all_new_values(
+      before.invited_by,
+      sender => sender,
+      sender => after.invitation_count(sender) <= max_invitations,
+    )
+
+    kept_invitations_limited =
+      tx.keeps_rule("no manager is given an invitation past their limit", invitations_limited)
+    proved require kept_invitations_limited
 
     trip_rules(before, after, edit tx)
     undo_rules(before, after, edit tx)

@@ -291,3 +291,14 @@ test "an undo leaves nothing to undo" {
   expect broken_by_rice(:worker, Shelf { ..undone_rice, count })
     == "a restock only adds whole cases"
 }
+
+test "no manager is given an invitation past their limit" {
+  count = each(1_000, 1_001)
+  broken = broken_by(:manager, state => {
+    state.invited_by.put("cy", "deputy")
+    for i in 0..count { state.invited_by.put("n{i}", "boss") }
+  })
+
+  expect broken
+    == if count == 1_000 { "" } else { "no manager is given an invitation past their limit" }
+}
