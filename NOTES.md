@@ -19,6 +19,7 @@
 13. A trip's cases are recorded at most once, and a finish is saved whole or not at all.
 14. A restock is taken back once at most, and only by whoever recorded it or a manager.
 15. An undo changes no other shelf.
+16. A manager can remove another, however many invitations that one has tried to send.
 
 ## Other rules
 - There is one store, and a product has one shelf.
@@ -47,6 +48,7 @@
 - Locations are sorted as text, so write A02 to have it come before A10.
 - An address that can't be mailed can't be invited. A mail that fails later isn't reported to the manager, and the person stays listed as invited.
 - An invitation lasts a week. Inviting someone again before they accept sends a new one and ends the old, and so does `POST /forgot` until the week is up.
+- An unaccepted invitation counts toward the limit of the manager who last sent it, even after its week is up. A manager who's at or over the limit can still send one of their own again, but can't take over another manager's.
 - A reset code lasts an hour, and using it signs that person out everywhere. Nobody is mailed a second reset code within ten minutes of an unused one, and the second ends the first.
 - An open `GET /updates` is sent nothing more once its session has ended, by a logout, a reset, a removal or age.
 - A manager can remove anyone else, including another manager, without giving a password, but not themselves.

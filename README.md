@@ -60,6 +60,7 @@ Managers are staff too. A shelf looks like this, and its `count` and `pick` are 
 
 - `on_shelf` is the counted `units` plus what has been put out since. `room_left` is the gap that the pick leaves, because part of a case is held back.
 - A list of shelves is `{items, next}`, with 200 to a page. Pass `next` as `?from=` for the following page, and `?limit=` for up to 1,000.
+- Each manager may have 1,000 invitations that haven't been accepted. One more gets 409 `too_many_invitations`, and sends no mail. To make room, remove someone who is still `is_invited`.
 - Send an `idempotency-key` header with each count, restock and undo, and when you start or finish a trip, so that a retry within a day isn't applied twice. A retry of one that was accepted gets its first answer.
 
 ## Trips
@@ -124,6 +125,8 @@ Removing a manager ends their sessions and their open invitations. But scanners'
 2. Replace each key in `GET /scanners` whose `creator` they are, since a copy could still send counts. Make a new key, put it on the scanner, and revoke the old one.
 3. Look through `GET /staff`, and remove any account that you don't know. They may have accepted an invitation to a second address of their own.
 
+A removal ends their invitations 100 at a time, and removes the manager with the last of them. So if it's cut short, as by a crash, send it again. Data from before the limit may have far more than 1,000, which takes a few seconds for each 100,000.
+
 ## What's proved, and what's tested
 **Proved of picks and lists,** for every count, capacity and pack size:
 - A pick is a whole number of cases, never negative, and the most that fit. So it never takes a shelf past its capacity, and a gap of a pack or more gets at least one case.
@@ -155,6 +158,7 @@ Both lists are about the functions that do the work. It's only tested that each 
 - A shelf is on one trip at most, and only on one that's open. It joins when the trip starts. Until it leaves, its `taken` and its pack size stay the same, and its product isn't removed.
 - A trip belongs to whoever started it. Only they restock its shelves, by no more than was taken. That takes the shelf off the trip, so no line is recorded twice.
 - Each change to a shelf or a trip raises the counter that `GET /updates` watches.
+- No manager is recorded as the sender of another invitation once they have 1,000. That the record has just the unaccepted ones, and that a removal ends them all in time, is only tested.
 - Only `/login`, `/forgot`, `/reset` and `/healthz` can be used without signing in.
 
 It's also proved that the routes for staff and scanners, and those that change a product, are marked as being for managers. That the server then refuses other staff is only tested.
@@ -180,4 +184,4 @@ It's also proved that the routes for staff and scanners, and those that change a
 - That no reply tells an outsider whether an address has an account. How long a reply takes isn't compared.
 - That a key, a token, a code or a password isn't logged, even from a request that's refused for having it in the wrong place. With `SMTP=log`, codes are.
 - That acknowledged counts, restocks, undos and trips survive crashes, races and retries, and that a crash never leaves a finish half saved.
-- The built server with 50,000 products, trips of 200 lines, and 2,000 undos.
+- The built server with 50,000 products, trips of 200 lines, and 2,000 undos, and with a manager who tries to send 100,000 invitations.

@@ -36,5 +36,8 @@ fn ask_for_code(_: Anyone<NoLimit>, request: Request) -> Response {
 // The code is from an invitation or a reset.
 fn choose_password(_: Anyone<NoLimit>, request: Request) -> Response {
   (code, password) = (account.text_in(request, "code"), account.password_in(request))
-  password_reset.finish(request, code, password, database, (_, _) => http.empty(204))
+  password_reset.finish(request, code, password, database, (draft, member) => {
+    draft.state.invited_by.remove(member.id)
+    http.empty(204)
+  })
 }

@@ -60,6 +60,7 @@ pub fn main() {
   _ = account_mail.relay_from_settings()  // Each core makes its own.
   with saved_state.Store = database.open(store_options) {
     staff.add_manager_from_settings()
+    staff.update_old_invitations()
     cores.each(config.core_count(port), _ => {
       with mail.Transport = account_mail.relay_from_settings() {
         http.serve(

@@ -6,15 +6,16 @@ import server/scenarios {
 }
 import ./main
 
-pub fn with_server(scene: fn()) {
-  settings: List<Text> = [
+pub fn server_settings() -> List<Text> {
+  [
     "MANAGER_EMAIL=boss@example.com",
     "MANAGER_PASSWORD=boss password",
     "MAIL_FROM=restock@example.com",
     "SMTP={mail_relay_address("smtp")}",
   ]
-  scenarios.run(main.main, settings: settings, scene)
 }
+
+pub fn with_server(scene: fn()) { scenarios.run(main.main, settings: server_settings(), scene) }
 
 pub fn try_login(name: Str, password: Str) -> Reply {
   body = json.object().put("email", "{name}@example.com").put("password", password)

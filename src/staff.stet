@@ -3,13 +3,18 @@ import error
 import json
 import settings
 import smtp
+import system
 import server/http { Created, Reply, Request, Response, Staff }
 import server/members
 import server/password_reset
+import server/rules
 import server/saved_state { Tx }
 import server/verbs { Verbs }
-import ./state { database, manager_role, State }
+import ./state { database, manager_role, max_invitations, State, unknown_sender }
 import ./views
+
+// How many people one change works on. The store takes a change this small even when it's full.
+const batch_size = 100
 
 pub fn add_routes(edit router: http.Router<Text>) {
   // Only a manager sees or changes who works here.
@@ -17,7 +22,11 @@ pub fn add_routes(edit router: http.Router<Text>) {
 
   router.read("GET /staff", list)
   router.write("POST /staff", invite)
-  router.write("DELETE /staff/:id", remove)
+
+  // An earlier version may have saved any number of invitations for a removal to end.
+  router.with(http.Options { time_limit: 5m }, group => {
+    group.write("DELETE /staff/:id", remove)
+  })
 }
 
 // Nobody signs up, so a server with no manager would be of no use to anyone.
@@ -28,10 +37,31 @@ pub fn add_manager_from_settings() {
   }
 }
 
+// Earlier versions kept an invitation's sender after it was accepted, and the first kept none.
+pub fn update_old_invitations() {
+  for batch in database.members().list().items.chunks(batch_size) {
+    database.change(rules.no_caller(), (state, _) => {
+      for member in batch {
+        if not member.invited {
+          state.invited_by.remove(member.id)
+        } else if not state.invited_by.has(member.id) {
+          state.invited_by.put(member.id, unknown_sender)
+        }
+      }
+    })
+  }
+}
+
 data StaffList is json.Json { staff: List<views.MemberView> }
 
-fn list(_: Staff<Text>) -> StaffList {
-  StaffList { staff: database.members().list().items.map(member => views.of_member(member)) }
+// This is where a leaver's id is found, so it has to cope with any number of their invitees.
+fn list(_: Staff<Text>, request: Request) -> Response {
+  people = database.members()
+  request.compute(() => {
+    http.json_of(200, StaffList {
+      staff: people.list().items.map(member => views.of_member(member)),
+    })
+  })
 }
 
 data NewHire is json.Json { email: Text }
@@ -45,7 +75,15 @@ fn invite(manager: Staff<Text>, request: Request, hire: NewHire) -> Response {
 
   database.write(request, manager, (state, tx) => {
     member = password_reset.invite(edit tx, hire.email, members.as_staff(manager), database)
+    is_resent = state.invited_by.get(member.id) == tx.user_id
     state.invited_by.put(member.id, tx.user_id)
+    if not is_resent and state.invitation_count(tx.user_id) > max_invitations {
+      fail error.conflict(
+        "Too many of your invitations haven't been accepted.",
+        code: "too_many_invitations",
+      )
+    }
+
     Created(views.of_member(member)).respond()
   })
 }
@@ -55,26 +93,52 @@ fn remove(manager: Staff<Text>, request: Request, id: Str) -> Response {
   // Going through everyone would take longer with each person whom the leaver had added.
   claim members.Members.list never called
 
+  // The number of batches is fixed first, so that new invitations can't keep this going. The leaver
+  // goes last, so that a removal that's cut short leaves no invitation without its sender.
+  waiting = database.read(
+    request,
+    state => state.invitation_count(id) + state.invitation_count(unknown_sender),
+  )
+  for _ in 0..waiting / batch_size {
+    if not database.change(manager, (state, tx) => end_batch(edit state, edit tx, id)) { break }
+  }
+
   database.write(request, manager, (state, tx) => {
     if id == tx.user_id {
       fail error.conflict("Another manager has to remove you.", code: "self")
     }
 
-    // A manager's open invitations go with them, since one could be to an address of their own.
-    leaver = error.found(tx.members.get(id))
-    spec before = state
-    if leaver.role >= manager_role {
-      for invitee in open_invitations_from(id, state, tx) {
-        invariant has_only_lost_trips(state, before)
-
-        dismiss(edit state, edit tx, invitee)
-      }
-    }
-
-    dismiss(edit state, edit tx, id)
-    prove has_only_lost_trips(state, before)
+    _ = error.found(tx.members.get(id))
+    dismiss_all(edit state, edit tx, invitees_leaving_with(id, state, tx, system.no_limit) + [id])
     http.empty(204)
   })
+}
+
+// Ends a batch of a leaver's invitations, and returns false if there weren't that many to end.
+fn end_batch(edit state: State, edit tx: Tx, id: Str) -> Bool {
+  invitees = invitees_leaving_with(id, state, tx, batch_size)
+  if id == tx.user_id or invitees.size < batch_size { return false }
+  dismiss_all(edit state, edit tx, invitees)
+  true
+}
+
+// A manager's open invitations go with them, since one could be to an address of their own. So do
+// those with no known sender, which may be theirs too.
+fn invitees_leaving_with(id: Str, state: State, tx: Tx, limit: Int) -> List<Text> {
+  leaver = tx.members.get(id) else return []
+  if leaver.role < manager_role { return [] }
+  unclaimed = state.invitees_of(unknown_sender, limit)
+  unclaimed + state.invitees_of(id, limit - unclaimed.size)
+}
+
+inline fn dismiss_all(edit state: State, edit tx: Tx, ids: [Text]) {
+  spec before = state
+  for id in ids {
+    invariant has_only_lost_trips(state, before)
+    invariant has_only_lost_invitations(state, before)
+
+    dismiss(edit state, edit tx, id)
+  }
 }
 
 // What the proofs of the store's rules need to know of any number of dismissals.
@@ -93,13 +157,10 @@ spec fn has_only_lost_trips(state: State, before: State) -> Bool {
     }
 }
 
-// The ids of this manager's invitees who haven't accepted. An invitation from before senders were
-// recorded may be theirs too.
-fn open_invitations_from(manager_id: Str, state: State, tx: Tx) -> List<Text> {
-  tx.members.list().items.filter_map(member => {
-    sender = state.invited_by.get(member.id)
-    if member.invited and (sender is none or sender == manager_id) { member.id } else { none }
-  })
+spec fn has_only_lost_invitations(state: State, before: State) -> Bool {
+  state.invited_by.has_same_origin(before.invited_by) and every id: Text {
+    state.invited_by.row(id) is none or state.invited_by.row(id) == before.invited_by.row(id)
+  }
 }
 
 // Managers leave too, and `members.as_staff` wouldn't let one remove another.

@@ -1,11 +1,14 @@
 import json
 import tasks
+import server/store
 import server/scenarios {
-  TestClient, anonymous, checkpoint, consistently, day, kill, power_loss, set_peer, start, wait,
+  becomes_true, run_command, TestClient, anonymous, checkpoint, consistently, day, kill, power_loss,
+  set_peer, start, wait,
 }
+import ./main
 import ./scenes {
-  address_of, id_of, use_code, code_mailed_to, forget_password, hire, open_store, send_count,
-  invitation_for, signed_in, save_product, try_login, with_server,
+  is_conflict, server_settings, address_of, id_of, use_code, code_mailed_to, forget_password, hire,
+  open_store, send_count, invitation_for, signed_in, save_product, try_login, with_server,
 }
 
 // Asks for a code for this person, and sees that none is sent.
@@ -265,6 +268,152 @@ test "an invitation that's sent as its sender is removed doesn't outlast them" w
 
     expect removed.status() == 204
     expect heir.get("/staff").int_at("staff.size") == 1
+  })
+}
+
+fn invite_many(manager: TestClient, count: Int) {
+  for i in 0..count {
+    expect manager.post("/staff", address_of("n{i}")).status() == 201
+  }
+}
+
+fn is_over_limit(manager: TestClient, name: Str) -> Bool {
+  is_conflict(manager.post("/staff", address_of(name)), "too_many_invitations")
+}
+
+test "a manager has 1,000 open invitations at most, and they all end with a removal"
+    with scenarios {
+  set_time_limit(120s)
+  with_server(() => {
+    restart_with_manager("mal")
+    (boss, mal) = (signed_in("boss"), signed_in("mal"))
+    code = invitation_for(mal, "private")
+    invite_many(mal, 999)
+    since = checkpoint()
+    expect is_over_limit(mal, "extra")
+    _ = code_mailed_to("cy", () => { expect boss.post("/staff", address_of("cy")).status() == 201 })
+    expect is_over_limit(mal, "cy")
+    expect consistently(20s, () => since.outgoing_calls("MAIL extra@example.com").is_empty())
+
+    expect boss.delete("/staff/{id_of("mal")}").status() == 204
+    for _ in 0..2 {
+      expect mal.get("/picks").status() == 401 and try_login("mal", "mal password").status() == 401
+      expect use_code(code, "private password").status() == 403
+      staff = boss.get("/staff")
+      expect staff.int_at("staff.size") == 2 and staff.text_at("staff.1.email") == "cy@example.com"
+      restart_with_manager("mal")
+    }
+  })
+}
+
+test "an invitation stops counting once it's accepted, removed or sent by another manager"
+    with scenarios {
+  set_time_limit(120s)
+  with_server(() => {
+    restart_with_manager("heir")
+    (boss, heir) = (signed_in("boss"), signed_in("heir"))
+    code = invitation_for(boss, "ann")
+    bo_id = boss.post("/staff", address_of("bo")).text_at("id")
+    invite_many(boss, 998)
+    invite_many(boss, 1)  // Sending one again doesn't add to them.
+    expect is_over_limit(boss, "cy")
+
+    expect use_code(code, "ann password").status() == 204
+    expect boss.delete("/staff/{bo_id}").status() == 204
+    invite_many(heir, 1)
+    statuses = tasks.map_index(8, i => boss.post("/staff", address_of("new{i}")).status())
+    expect statuses.sorted() == [201, 201, 201, 409, 409, 409, 409, 409]
+  })
+}
+
+test "whatever fails, no invitation outlasts its sender's removal" with scenarios {
+  set_time_limit(120s)
+  with_server(() => {
+    restart_with_manager("mal")
+    (boss, mal, mal_id) = (signed_in("boss"), signed_in("mal"), id_of("mal"))
+    set_peer("smtp", :down)
+    invite_many(mal, 101)
+    removed = simulate(() => boss.delete("/staff/{mal_id}"))
+    power_loss()
+    start([])
+
+    is_gone = mal.get("/picks").status() == 401
+    if removed.end is :status(204) { expect is_gone }
+    if not is_gone { expect boss.delete("/staff/{mal_id}").status() == 204 }
+    expect boss.get("/staff").int_at("staff.size") == 1
+  })
+}
+
+// The earlier versions' data, whose invitations had no limit.
+type EarlierState { invited_by: store.Table<Text, Text> = store.Table() }
+EarlierState is store.Tables
+
+EarlierState is saved_state.Stored {
+  keeps_members = true
+  keeps_jobs = true
+
+  fn rules(_before: EarlierState, _after: EarlierState, edit _tx: Tx) {}
+}
+
+const earlier_database = saved_state.Database<EarlierState>.new()
+
+// Of the open invitations, 2,100 are Mal's, 1,100 have no sender and one is the boss's. Mal is also
+// saved as the sender for the boss, who stands for anyone who had accepted.
+fn save_as_earlier_version() {
+  with saved_state.Store =
+      earlier_database.open(saved_state.Options { members: members.Options { names: :emails } }) {
+    members.add_admin_from_env("MANAGER_EMAIL", "MANAGER_PASSWORD", earlier_database)
+    members.add_admin_from_env("MAL_EMAIL", "MAL_PASSWORD", earlier_database)
+    earlier_database.change(rules.no_caller(), (state, tx) => {
+      [boss, mal] =
+        tx.members.list().items.map(member => member.id) else panic("there are two managers")
+      state.invited_by.put(boss, mal)
+      for i in 0..=3_200 {
+        invitee = password_reset.invite(
+          edit tx,
+          "n{i}@example.com",
+          members.allowed_by_app(),
+          earlier_database,
+        )
+        if i <= 2_100 {
+          state.invited_by.put(invitee.id, if i == 0 { boss } else { mal })
+        }
+      }
+    })
+  }
+}
+
+// The earlier version runs only if MAL_EMAIL is set.
+fn either_version() -> u8 {
+  if not settings.has("MAL_EMAIL") { return main.main() }
+  save_as_earlier_version() catch e { panic("{e}") }
+  0
+}
+
+test "a manager whose invitations are from before the limit is removed with them all"
+    with scenarios {
+  set_time_limit(120s)
+  scenarios.run(either_version, autostart: false, settings: server_settings(), () => {
+    earlier = run_command("DATA=data MAL_EMAIL=mal@example.com MAL_PASSWORD='mal password'")
+    expect earlier.exit_code == 0
+    start([])
+    expect becomes_true(10s, () => anonymous().get("/healthz").end is :status(200))
+    (boss, mal, mal_id) = (signed_in("boss"), signed_in("mal"), id_of("mal"))
+    expect is_over_limit(mal, "extra")
+    expect mal.post("/staff", address_of("n1")).status() == 201
+    expect is_conflict(mal.delete("/staff/{mal_id}"), "self")
+    expect boss.get("/staff").int_at("staff.size") == 3_203
+
+    (removed, _) = tasks.all(
+      () => boss.delete("/staff/{mal_id}"),
+      () => {
+        for i in 0..20 { _ = mal.post("/staff", address_of("late{i}")) }
+      },
+    )
+
+    expect removed.status() == 204 and mal.get("/picks").status() == 401
+    staff = boss.get("/staff")
+    expect staff.int_at("staff.size") == 2 and staff.text_at("staff.1.email") == "n0@example.com"
   })
 }
 

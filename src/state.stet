@@ -8,6 +8,9 @@ pub const manager_role = 1
 // The most unaccepted invitations that a manager may have. One change can end this many quickly.
 pub const max_invitations = 1_000
 
+// Stands for the sender of an invitation from before senders were recorded.
+pub const unknown_sender = ""
+
 // The id of the scanner that's making this change, if it's a scanner that is.
 pub fn scanner_of(tx: Tx) -> Str? { tx.user_id.strip_prefix("key:") }
 
@@ -90,7 +93,7 @@ pub type State {
   pub trips: store.Table<Text, Trip, store.InMemory, TripIndexes> = store.Table(),  // by id
   pub readonly revision: Int = 0,  // It goes up with each change to a shelf or a trip.
 
-  // Under a member's id, the id of the manager who last invited them.
+  // Under the id of each invitee who hasn't accepted, the id of the manager who last invited them.
   pub invited_by: store.Table<Text, Text, store.InMemory, InvitationIndexes> = store.Table(),
 }
 
@@ -129,6 +132,11 @@ pub fn State.indexed_shelf(self, sku: Str) -> Shelf {
 
 pub fn State.invitation_count(self, sender: Str) -> Int {
   @invited_by.count_by(it => it.sender, sender)
+}
+
+// The ids of the first few people who have an open invitation from this sender.
+pub fn State.invitees_of(self, sender: Str, limit: Int) -> List<Text> {
+  @invited_by.all_with_key(it => it.sender, sender).limit(limit).keys()
 }
 
 // The id of this person's open trip.
@@ -283,7 +291,7 @@ pub State is saved_state.Stored {
     invitations_limited = invited_by.all_new_values(
       before.invited_by,
       sender => sender,
-      sender => after.invitation_count(sender) <= max_invitations,
+      sender => sender == unknown_sender or after.invitation_count(sender) <= max_invitations,
     )
 
     kept_invitations_limited =
