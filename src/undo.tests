@@ -173,16 +173,53 @@ test "a count that a mistaken report kept out can be sent again" with scenarios 
   })
 }
 
-test "a line that records no cases leaves the earlier restock to be taken back" with scenarios {
+test "a line that's finished as no_stock leaves nothing to undo" with scenarios {
+  on_shift(shift => {
+    ann = shift.ann
+    _ = put_out(ann, "soup", 1)
+    _ = finish_trip(ann, start_trip(ann, 7), ["soup"])
+    restart()
+    for client in [ann, shift.bob, shift.boss] { expect has_nothing_to_undo(undo(client, "soup")) }
+
+    soup = ann.get("/products/soup")
+    expect level_and_pick(soup) == (9, 2) and soup.json_at("no_stock") == "true"
+    expect is_conflict(send_dated_count(shift.scanner, "soup", 3, now() - 30m), "stale_count")
+    expect level_and_pick(undo(ann, "beans")) == (5, 2)
+
+    // A new restock can be taken back, and the first one's time is still kept.
+    _ = put_out(ann, "soup", 1)
+    expect level_and_pick(undo(ann, "soup")) == (9, 2)
+    expect is_conflict(send_dated_count(shift.scanner, "soup", 3, now() - 30m), "stale_count")
+  })
+}
+
+test "a line that has fallen to 0 cases leaves nothing to undo, unless it's canceled"
+    with scenarios {
+  is_finished = each(true, false)
+  on_shift(shift => {
+    ann = shift.ann
+    _ = put_out(ann, "soup", 1)
+    trip = start_trip(ann, 7)
+    _ = save_product(shift.boss, "soup", 12, 6, "A02")
+    if is_finished {
+      expect lines_in(finish_trip(ann, trip)) == "beans:2/2 soup:0/2 rice:2/2"
+      expect has_nothing_to_undo(undo(ann, "soup")) and shift.levels() == [29, 9, 20]
+    } else {
+      expect ann.delete(path_of(trip)).status() == 204
+      expect level_and_pick(undo(ann, "soup")) == (3, 1)
+    }
+  })
+}
+
+test "anyone's line with no cases ends the chance to undo an earlier restock" with scenarios {
   on_shift(shift => {
     for sku in ["beans", "soup"] { _ = put_out(shift.ann, sku, 1) }
     trip = start_trip(shift.bob, 7, "A")
     _ = save_product(shift.boss, "beans", 20, 12, "A01")
     expect lines_in(finish_trip(shift.bob, trip, ["soup"])) == "beans:0/1 soup:0/2"
 
-    expect level_and_pick(undo(shift.ann, "beans")) == (5, 1)
-    soup = undo(shift.ann, "soup")
-    expect level_and_pick(soup) == (3, 3) and soup.json_at("no_stock") == "true"
+    for sku in ["beans", "soup"] { expect has_nothing_to_undo(undo(shift.ann, sku)) }
+    expect shift.levels() == [17, 9, 0]
   })
 }
 
