@@ -163,6 +163,11 @@ spec fn restocked_and_undone(was: Shelf, cases: SomeCases, staff_id: Str, now: M
 pub fn Shelf.finish_line(edit self, no_stock: Bool, staff_id: Str, now: Moment) {
   claim @is_finished_from(old self, no_stock, staff_id, now)
 
+  // Whoever undoes this line can only take off what it put on.
+  claim if @count is some(count) and count.undoable is some(restock) {
+    count.on_shelf - restock.added == (old self).count?.on_shelf
+  }
+
   cases = if no_stock { 0 } else { @cases_due() }
   if cases > 0 and not @restock(cases, staff_id, now) { panic("the cases that are due always fit") }
   @line = none
@@ -179,7 +184,12 @@ pub spec fn Shelf.is_finished_from(
 ) -> Bool {
   if @line is not none or @no_stock != no_stock or @product != was.product { return false }
   if no_stock or was.cases_due() == 0 {
-    return @count == was.count and @restocked_at == was.restocked_at
+    return @restocked_at == was.restocked_at
+      and if was.count is some(earlier) {
+        @count == Count { ..earlier, undoable: none }
+      } else {
+        @count is none
+      }
   }
 
   was.count is some(earlier)

@@ -120,6 +120,7 @@ fn Model.finish(edit self, person: Person, missing: Item?) -> Str {
   if missing is some(item) and not lines.has(item) { return "400" }
   for item, taken in copy lines {
     edit shelf = @shelves.get(item) else panic("it's stocked")
+    shelf.report = none
     if item == missing {
       shelf.no_stock = true
     } else {
@@ -281,4 +282,11 @@ test "undos follow a plain model" (first: Trolley, steps: [Step; 10]) with scena
   reports = Item.all.map(item => Step.restock(:ann, item, 1))
   undos = Item.all.flat_map(item => [Step.undo(:ann, item), :manager_undo(item)])
   expect_model_followed(reports + [Step.set_off(:bob, first, none)] + steps[..] + undos)
+}
+
+// Every shelf has a restock to take back, and then Bob takes a trip that may record nothing for it.
+test "undos after a finish follow a plain model" (missing: Item?, steps: [Step; 3]) with scenarios {
+  reports = Item.all.map(item => Step.restock(:ann, item, 1))
+  trip = [Step.set_off(:bob, 12, none)] + steps[..] + [Step.finish(:bob, missing)]
+  expect_model_followed(reports + trip + Item.all.map(item => Step.manager_undo(item)))
 }
