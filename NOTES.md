@@ -33,7 +33,7 @@
 - A line whose `cases` has fallen to 0 stays on its trip, and rises again if the pick does. Finishing it isn't a restock, so it makes no count out of date.
 - An `aisle` that's empty or null is the same as none, and so is a `no_stock`. A SKU may be in `no_stock` twice, and its shelf is marked even if its line was for 0 cases.
 - A `no_stock` mark stays through changes to the product. Any accepted count clears it, even one that was made before the mark.
-- A line that's finished with no cases, or as `no_stock`, leaves the shelf's earlier restock to be taken back.
+- A line with no cases ends the chance to undo, whoever's trip it was on. If an earlier version finished it, that holds only for `no_stock`, since a line that had fallen to 0 left no trace.
 - An undo doesn't bring back a `no_stock` mark that the restock cleared, or a count that was refused because of it. That count can be sent again.
 - A restock belongs to a person and not to a session, and can be taken back at any age. Once they've been removed only a manager can do that, even if they're hired again.
 - A trip belongs to a person and not to a session, so logging out or resetting a password leaves it open.

@@ -102,6 +102,7 @@ If the wrong shelf was reported, or a trip was finished with cases still on the 
 The units that the restock added come off `on_shelf`, even if the pack size has changed since, and the answer is the shelf. If some of the cases did go out, report those again.
 - There's one step of undo. Once a restock is taken back, the one before it can't be, though a new one can.
 - Any member of staff gets 409 `nothing_to_undo` if the shelf has no restock, **if it's been counted since,** or if its restock was saved by a version without undo. Otherwise, anyone but its recorder or a manager gets 403.
+- A line that's finished with no cases, or as `no_stock`, also leaves `nothing_to_undo` until the shelf is restocked again. The earlier restock still makes a late count out of date. Canceling a trip leaves an undo possible.
 - The mistaken report no longer makes a late count out of date. An earlier restock still does.
 - No trip is reopened, and no line is put back. A shelf that's on a trip stays on it, with the same `taken`, and `no_stock` stays as it is.
 
@@ -140,7 +141,7 @@ A removal ends their invitations 100 at a time, and removes the manager with the
 - **A report** is accepted exactly when the shelf has been counted, the cases fit, and any trip that it's on is the caller's and took at least that many. It takes just those cases off the pick, takes the shelf off the trip, and clears `no_stock`. A count that's dated before it is then out of date.
 - **An undo** is accepted exactly when the shelf has a restock to take back, and the caller recorded it or is a manager. It takes off just the units that were added, never goes below what was counted, leaves nothing more to undo, and changes no trip. Straight after a restock, it leaves the same pick, and the same counts out of date, as before that restock.
 - **Saving a product** is refused only if it changes the pack size of a shelf that's on a trip. It leaves the shelf's count, restocks, trip and `no_stock` as they were.
-- **A finish** is accepted exactly when it's the holder's, and `no_stock` names only the trip's shelves. It ends the trip, and records each line's `cases` or marks it `no_stock`. Each line in its reply has the `cases` that were recorded. That the reply leaves no line out is only tested.
+- **A finish** is accepted exactly when it's the holder's, and `no_stock` names only the trip's shelves. It ends the trip, and records each line's `cases` or marks it `no_stock`. It leaves nothing to undo on those shelves but the cases that it recorded. Each line in its reply has the `cases` that were recorded. That the reply leaves no line out is only tested.
 - **Canceling a trip** takes its shelves off it, and changes nothing else about them. Someone who's removed from the staff is left with no trip.
 - A count, a report, an undo or a saved product changes no other shelf, and a finish or a cancel changes only its trip's.
 - A refused count, report, undo or finish changes nothing.

@@ -118,6 +118,7 @@ fn save_undo(edit state: State, tx: Tx, sku: Sku) -> ShelfView {
   // Whoever recorded the latest restock can always take it back, and so can a manager.
   claim succeeds
     == (before?.count?.undoable is some(restock)
+      and before?.no_stock == false
       and scanner_of(tx) is none
       and (restock.staff_id == tx.user_id or tx.role >= manager_role))
   claim if fails { state == old state }

@@ -13,8 +13,8 @@ pub data Restock { staff_id: Text, added: Units, previous_at: Moment? }
 
 // `on_shelf` is the units that were counted, plus those that have been put out since. `at` is when
 // they were counted, which may be long before the count arrived. `undoable` is the latest restock,
-// unless it's been undone or an earlier version saved it. It's kept here so that it goes when a new
-// count replaces its units.
+// unless it's been undone, a line has been finished since, or a version without undo saved it. It's
+// kept here so that it goes when a new count replaces its units.
 pub data Count {
   units: Units,
   on_shelf: Units,
@@ -55,8 +55,11 @@ pub fn Shelf.pick(self) -> Pick? {
   picking.pick_for(count.on_shelf, @product.capacity, @product.pack_size)
 }
 
-// The restock that an undo would take back.
-pub fn Shelf.undoable(self) -> Restock? { @count?.undoable }
+// The restock that an undo would take back. An earlier version may have left one under a `no_stock`
+// mark, which shows that a line has been finished since.
+pub fn Shelf.undoable(self) -> Restock? {
+  if @no_stock { none } else { @count?.undoable }
+}
 
 // How many cases may be put out now. On a trip, that's no more than were taken.
 pub fn Shelf.cases_due(self) -> Cases {
@@ -135,7 +138,7 @@ pub fn Shelf.restock(edit self, cases: Cases, staff_id: Str, now: Moment) -> Boo
 // Takes back the latest restock, if there is one. The one before it can't then be taken back.
 pub fn Shelf.undo(edit self) {
   count = @count else return
-  restock = count.undoable else return
+  restock = @undoable() else return
   @count = Count { ..count, on_shelf: count.on_shelf - restock.added, undoable: none }
   @restocked_at = restock.previous_at
 }
@@ -159,7 +162,7 @@ spec fn restocked_and_undone(was: Shelf, cases: SomeCases, staff_id: Str, now: M
 }
 
 // Takes the shelf off its trip, with the cases that are due recorded as put out, unless the
-// backroom had none.
+// backroom had none. Either way, no earlier restock can then be taken back.
 pub fn Shelf.finish_line(edit self, no_stock: Bool, staff_id: Str, now: Moment) {
   claim @is_finished_from(old self, no_stock, staff_id, now)
 
@@ -169,7 +172,12 @@ pub fn Shelf.finish_line(edit self, no_stock: Bool, staff_id: Str, now: Moment) 
   }
 
   cases = if no_stock { 0 } else { @cases_due() }
-  if cases > 0 and not @restock(cases, staff_id, now) { panic("the cases that are due always fit") }
+  if cases == 0 {
+    @count = @count.map(count => Count { ..count, undoable: none })
+  } else if not @restock(cases, staff_id, now) {
+    panic("the cases that are due always fit")
+  }
+
   @line = none
   @no_stock = no_stock
 }

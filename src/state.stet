@@ -420,13 +420,14 @@ inline fn all_undos(
   })
 }
 
-// Any edit to a count is held to be a restock unless it's a scanner's new count or an undo, so none
-// escapes.
+// Any edit to a count is held to be a restock unless it's a scanner's new count, an undo or a line
+// that ends with no cases, so none escapes.
 fn is_restock(was: Shelf?, shelf: Shelf, tx: Tx) -> Bool {
   shelf.count is some(count)
     and was?.count != count
     and not is_new_count(count, tx)
     and not is_undo(was, shelf, tx)
+    and not is_empty_finish(was, shelf)
 }
 
 // An undo uses the latest restock up, and leaves none in its place.
@@ -435,6 +436,15 @@ fn is_undo(was: Shelf?, shelf: Shelf, tx: Tx) -> Bool {
     and shelf.count is some(count)
     and count.undoable is none
     and not is_new_count(count, tx)
+    and not is_empty_finish(was, shelf)
+}
+
+// A line that's finished with no cases leaves nothing to undo, and the rest of the count as it was.
+fn is_empty_finish(was: Shelf?, shelf: Shelf) -> Bool {
+  was?.line is not none
+    and shelf.line is none
+    and was?.count is some(earlier)
+    and shelf.count == Count { ..earlier, undoable: none }
 }
 
 // A new count is in the name of the scanner that's sending it, isn't dated later than it arrives,

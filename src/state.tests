@@ -13,7 +13,7 @@ const counted_beans = Shelf { product: beans, count: last_count, restocked_at: l
 
 const loaded_soup = Shelf { ..counted_beans, line: Line { trip_id: "anns", taken: 2 } }
 
-const undone_rice = Shelf { ..loaded_soup, no_stock: true }
+const undone_rice = loaded_soup
 const anns_restock = Restock { staff_id: "ann", added: 6, previous_at: last_restock }
 
 const misreported_rice = Shelf {
@@ -273,7 +273,7 @@ test "an undo only takes off what the restock added" {
 
   for shelf in [
     Shelf { ..undone_rice, line: none },
-    Shelf { ..undone_rice, no_stock: false },
+    Shelf { ..undone_rice, no_stock: true },
     Shelf { ..undone_rice, product: Product { ..beans, capacity: 31 } },
   ] {
     expect broken_by_rice(:manager, shelf) == broken
@@ -290,6 +290,20 @@ test "an undo leaves nothing to undo" {
   count = Count { ..last_count, undoable: anns_restock }
   expect broken_by_rice(:worker, Shelf { ..undone_rice, count })
     == "a restock only adds whole cases"
+}
+
+test "a line that ends with no cases can end an undo, but keeps the restock's units and time" {
+  finished = Shelf { ..misreported_rice, count: Count { ..last_count, on_shelf: 17 }, line: none }
+  expect broken_by_rice(:coworker, finished) == ""
+  expect broken_by_rice(:coworker, Shelf { ..finished, restocked_at: last_restock })
+    == "a shelf keeps the time of its last restock"
+  expect broken_by_rice(:worker, Shelf { ..undone_rice, line: none })
+    == "an undo only takes off what the restock added"
+}
+
+test "a restock that an earlier version left under a no_stock mark can't be taken back" {
+  expect misreported_rice.undoable() == anns_restock
+  expect Shelf { ..misreported_rice, line: none, no_stock: true }.undoable() is none
 }
 
 test "no manager is given an invitation past their limit" {
