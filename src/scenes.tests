@@ -106,7 +106,10 @@ pub fn put_out(client: TestClient, sku: Str, cases: Int) -> Reply {
   client.post("/products/{sku}/restocks", json.object().put("cases", cases).finish())
 }
 
-pub fn undo(client: TestClient, sku: Str) -> Reply { client.post("/products/{sku}/undo", "") }
+pub fn undo(client: TestClient, sku: Str, cases: Int? = none) -> Reply {
+  body: Text = if cases is some(count) { json.object().put("cases", count).finish() } else { "" }
+  client.post("/products/{sku}/undo", body)
+}
 
 pub fn start_trip(client: TestClient, max_cases: Int, aisle: Str? = none) -> Reply {
   var body = json.object().put("max_cases", max_cases)

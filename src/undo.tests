@@ -330,3 +330,85 @@ test "an undo that races a count never takes from what was counted" with scenari
     expect shift.levels() == [28, 3, 0]
   })
 }
+
+test "an undo of some cases takes back just those, at the pack size they were recorded at"
+    with scenarios {
+  on_shift(shift => {
+    ann = shift.ann
+    _ = put_out(ann, "soup", 3)
+    _ = save_product(shift.boss, "soup", 24, 4, "A02")
+    for cases in [4, Int.max_value()] {
+      expect is_conflict(undo(ann, "soup", cases), "too_many_cases")
+    }
+
+    expect undo(shift.bob, "soup", 1).status() == 403 and undo(shift.bob, "soup", 4).status() == 403
+    expect shift.levels() == [5, 21, 0]
+
+    restart()
+    expect level_and_pick(undo(ann, "soup", 1)) == (15, 2)
+    restart()
+    expect has_nothing_to_undo(undo(ann, "soup")) and has_nothing_to_undo(undo(ann, "soup", 1))
+    expect is_conflict(send_dated_count(shift.scanner, "soup", 3, now() - 30m), "stale_count")
+  })
+}
+
+test "an undo whose body makes no sense takes nothing back" with scenarios {
+  on_shift(shift => {
+    _ = put_out(shift.ann, "soup", 3)
+    for body in [
+      `{"cases":0}`,
+      `{"cases":-1}`,
+      `{"case":1}`,
+      `{"cases":1,"why":"x"}`,
+      `{"cases":1.5}`,
+      `{"cases":"1"}`,
+      `{"cases":1,"cases":null}`,
+      `{"cases":1`,
+      `1`,
+      `[]`,
+      `null`,
+      ` `,
+    ] {
+      expect shift.ann.post("/products/soup/undo", body).status() == 400
+    }
+
+    expect shift.ann.post("/products/soup/undo", "cases=1", :form).status() == 400
+    expect shift.ann.post("/products/soup/undo", "one", :text).status() == 400
+    expect shift.levels() == [5, 21, 0]
+  })
+}
+
+test "an undo that names all of the cases, or no number, is a whole undo" with scenarios {
+  body = each(`{"cases":2}`, "", `{}`, `{"cases":null}`)
+  on_shift(shift => {
+    _ = put_out(shift.ann, "beans", 2)
+    expect level_and_pick(shift.ann.post("/products/beans/undo", body)) == (5, 2)
+    expect level_and_pick(send_dated_count(shift.scanner, "beans", 6, now() - 30m)) == (6, 2)
+    _ = put_out(shift.ann, "beans", 2)
+    expect level_and_pick(shift.ann.post("/products/beans/undo", body)) == (6, 2)
+  })
+}
+
+test "a restock can't be taken back in part once the shelf has been counted again" with scenarios {
+  on_shift(shift => {
+    _ = put_out(shift.ann, "soup", 3)
+    _ = send_count(shift.scanner, "soup", 20)
+    for cases in [none, some(1)] { expect has_nothing_to_undo(undo(shift.ann, "soup", cases)) }
+    expect shift.levels() == [5, 20, 0]
+  })
+}
+
+test "a partly right report is put right while someone else has the shelf" with scenarios {
+  on_shift(shift => {
+    _ = put_out(shift.ann, "soup", 2)
+    trip = start_trip(shift.bob, 7)
+    expect lines_in(trip) == "beans:2/2 soup:1/1 rice:2/2"
+    soup = undo(shift.ann, "soup", 1)
+    expect level_and_pick(soup) == (9, 2) and soup.text_at("trip_id") == trip.text_at("id")
+    expect shift.bob.get(path_of(trip)).body == trip.body
+    expect is_conflict(put_out(shift.ann, "soup", 1), "on_trip")
+
+    expect finish_trip(shift.bob, trip).status() == 200
+    expect level_and_pick(shift.bob.get("/products/soup")) == (15, 1)
+  })
+}
