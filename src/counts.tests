@@ -205,10 +205,20 @@ type Upset = nothing | power_cut | product_saved | mistake_undone
 
 // Customers buy some beans, and a scanner that's out of range counts what's left, and sends that
 // `delay` rounds later. Another may count the shelf too, and then the backroom puts out the pick.
-data Round { sold: Sold, delay: Delay, is_recounted: Bool, upset: Upset }
+// If it's overstated, they report a case too many, and take that one back.
+data Round { sold: Sold, delay: Delay, is_recounted: Bool, is_overstated: Bool, upset: Upset }
 data HeldCount { units: Int, at: Moment, due: Int }
 
 fn cases_wanted(store: Store) -> Int { store.boss.get("/products/beans").int_at("pick.cases") }
+
+// Reports one case more than went out, and sends an undo. The facing is widened for a moment, so
+// that the report is taken.
+fn overstate(store: Store, cases: Int, undone: Int?) {
+  _ = save_product(store.boss, "beans", 42, 12)
+  expect put_out(store.boss, "beans", cases + 1).status() == 200
+  expect undo(store.boss, "beans", undone).status() == 200
+  _ = save_product(store.boss, "beans", 30, 12)
+}
 
 // This follows the tins on the real shelf, and doesn't know which counts should be refused.
 test "however late counts arrive, a pick fits the real shelf" (rounds: [Round; 6]) with scenarios {
@@ -233,8 +243,14 @@ test "however late counts arrive, a pick fits the real shelf" (rounds: [Round; 6
 
       move_clock(1m)
       cases = cases_wanted(store)
-      if cases > 0 { expect put_out(store.boss, "beans", cases).status() == 200 }
+      if round.is_overstated {
+        overstate(store, cases, undone: 1)
+      } else if cases > 0 {
+        expect put_out(store.boss, "beans", cases).status() == 200
+      }
+
       tins += cases * 12
+      expect tins + cases_wanted(store) * 12 <= 30
 
       match round.upset {
         :nothing => {}
@@ -243,13 +259,7 @@ test "however late counts arrive, a pick fits the real shelf" (rounds: [Round; 6
           start([])
         }
         :product_saved => expect save_product(store.boss, "beans", 30, 12).status() == 200
-        :mistake_undone => {
-          // The facing is widened for a moment, so that a case that never went out can be reported.
-          _ = save_product(store.boss, "beans", 42, 12)
-          expect put_out(store.boss, "beans", 1).status() == 200
-          expect undo(store.boss, "beans").status() == 200
-          _ = save_product(store.boss, "beans", 30, 12)
-        }
+        :mistake_undone => overstate(store, 0, undone: none)
       }
     }
   })

@@ -127,16 +127,18 @@ type Step =
   | count(Few)
   | dated_count(Few, Age)
   | restock(Load)
-  | undo
+  | undo(Load?)
   | resize(Few, Pack)
   | lose_power
+
+data ModelRestock { level_before: Int, time_before: Moment, cases: Int, pack_size: Int }
 
 test "the lists follow a plain model of a shelf" (steps: [Step; 8]) with scenarios {
   with_server(() => {
     store = open_store()
     var capacity = 30, pack_size = 12, level: Int? = none
     var counted_at = Moment.epoch(), restocked_at = Moment.epoch()
-    var before_restock: (Int, Moment)? = none  // The level and the time that an undo goes back to.
+    var last_restock: ModelRestock? = none
     for step in steps {
       // Each step is taken half way through a minute of its own, and scanners give whole minutes.
       // So two counts can tie, and how long a request takes doesn't matter.
@@ -147,7 +149,7 @@ test "the lists follow a plain model of a shelf" (steps: [Step; 8]) with scenari
           expect send_count(store.scanner, "beans", units).status() == 200
           level = units
           counted_at = now()
-          before_restock = none
+          last_restock = none
         }
         :dated_count(units, age) => {
           at = minute - 1m * age
@@ -158,26 +160,34 @@ test "the lists follow a plain model of a shelf" (steps: [Step; 8]) with scenari
             expect status == 200
             level = units
             counted_at = if age < 0 { now() } else { at }
-            before_restock = none
+            last_restock = none
           }
         }
         :restock(cases) => {
           status = put_out(store.boss, "beans", cases).status()
           if level is some(units) and units + cases * pack_size <= capacity {
             expect status == 200
-            before_restock = (units, restocked_at)
+            last_restock = ModelRestock {
+              level_before: units,
+              time_before: restocked_at,
+              cases,
+              pack_size,
+            }
+
             level = units + cases * pack_size
             restocked_at = now()
           } else {
             expect status == 409
           }
         }
-        :undo => {
-          status = undo(store.boss, "beans").status()
-          if before_restock.take() is some((units, at)) {
+        :undo(cases) => {
+          status = undo(store.boss, "beans", cases).status()
+          if last_restock is some(restock) and (cases else restock.cases) <= restock.cases {
             expect status == 200
-            level = units
-            restocked_at = at
+            staying = restock.cases - (cases else restock.cases)
+            level = restock.level_before + staying * restock.pack_size
+            if staying == 0 { restocked_at = restock.time_before }
+            last_restock = none
           } else {
             expect status == 409
           }
@@ -358,6 +368,7 @@ const requests: List<(Text, Text, Text)> = [
   ("POST", "/products/beans/counts", `{"units":5,"at":"$"}`),
   ("POST", "/products/$/restocks", `{"cases":1}`),
   ("POST", "/products/$/undo", ""),
+  ("POST", "/products/beans/undo", `{"cases":"$","$":1}`),
   ("GET", "/picks?from=$&limit=$", ""),
   ("POST", "/trips", `{"max_cases":1,"aisle":"$"}`),
   ("GET", "/trips/$", ""),

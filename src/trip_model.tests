@@ -21,6 +21,7 @@ type Step =
   | sell_out(Item)
   | restock(Person, Item, Load)
   | undo(Person, Item)
+  | undo_cases(Person, Item, Load)
   | manager_undo(Item)
   | set_off(Person, Trolley, Aisle?)
   | finish(Person, Item?)
@@ -29,7 +30,7 @@ type Step =
   | lose_power
 
 // `person` is none once they've left.
-data Report { person: Person?, level_before: Int? }
+data Report { person: Person?, level_before: Int?, cases: Int, pack: Int }
 
 data ModelShelf {
   place: Place,
@@ -47,7 +48,10 @@ fn ModelShelf.pick(self) -> Int {
 }
 
 fn ModelShelf.put_out(edit self, person: Person, cases: Int) {
-  if cases > 0 { @report = Report { person, level_before: @level } }
+  if cases > 0 {
+    @report = Report { person, level_before: @level, cases, pack: @pack }
+  }
+
   @level = @level.map(level => level + cases * @pack)
   @no_stock = false
 }
@@ -90,11 +94,14 @@ fn Model.restock(edit self, person: Person, item: Item, cases: Int) -> Str {
 }
 
 // With no person, it's the manager who asks.
-fn Model.undo(edit self, person: Person?, item: Item) -> Str {
+fn Model.undo(edit self, person: Person?, item: Item, cases: Int? = none) -> Str {
   was = @shelves.get(item) else return "404"
   report = was.report else return "nothing_to_undo"
   if person is not none and person != report.person { return "403" }
-  @shelves[item] = ModelShelf { ..was, level: report.level_before, report: none }
+  staying = report.cases - (cases else report.cases)
+  if staying < 0 { return "too_many_cases" }
+  level = report.level_before.map(level => level + staying * report.pack)
+  @shelves[item] = ModelShelf { ..was, level, report: none }
   "200"
 }
 
@@ -157,6 +164,7 @@ fn Model.take_step(edit self, step: Step) -> Text {
     :sell_out(item) => @take_step(:count(item, 0))
     :restock(person, item, cases) => @restock(person, item, cases)
     :undo(person, item) => @undo(person, item)
+    :undo_cases(person, item, cases) => @undo(person, item, cases)
     :manager_undo(item) => @undo(none, item)
     :set_off(person, max_cases, aisle) => @set_off(person, max_cases, aisle?.name else "")
     :finish(person, missing) => @finish(person, missing)
@@ -200,6 +208,7 @@ fn Server.take_step(edit self, step: Step) -> Reply {
     :sell_out(item) => send_count(@store.scanner, item.name, 0)
     :restock(person, item, cases) => put_out(@people[Int(person)], item.name, cases)
     :undo(person, item) => undo(@people[Int(person)], item.name)
+    :undo_cases(person, item, cases) => undo(@people[Int(person)], item.name, cases)
     :manager_undo(item) => undo(@store.boss, item.name)
     :set_off(person, max_cases, aisle) => {
       trip = start_trip(@people[Int(person)], max_cases, aisle?.name)
@@ -289,4 +298,14 @@ test "undos after a finish follow a plain model" (missing: Item?, steps: [Step; 
   reports = Item.all.map(item => Step.restock(:ann, item, 1))
   trip = [Step.set_off(:bob, 12, none)] + steps[..] + [Step.finish(:bob, missing)]
   expect_model_followed(reports + trip + Item.all.map(item => Step.manager_undo(item)))
+}
+
+test "undos of some cases follow a plain model" (
+  reported: [Load; 4],
+  steps: [Step; 5],
+  named: [Load; 4],
+) with scenarios {
+  reports = Item.all.map(item => Step.restock(:ann, item, reported[Int(item)]))
+  undos = Item.all.map(item => Step.undo_cases(:ann, item, named[Int(item)]))
+  expect_model_followed(reports + steps[..] + undos + undos)
 }
