@@ -8,10 +8,10 @@
 2. I'm only asked for whole cases, and never a negative number of them.
 3. If a case fits in the gap, at least one is picked.
 4. A count above capacity is flagged, and picks nothing.
-5. A gap is filled once: cases that have been put out aren't asked for again unless their report is taken back, and counts never add up.
+5. A gap is filled once: cases that have been put out aren't asked for again unless they're taken back, and counts never add up.
 6. A count, a restock or an undo that was acknowledged isn't lost, and the backroom's screen hears of it.
 7. Only a manager changes products, staff and scanners. Someone who has left, or a scanner that's been revoked, can't get in.
-8. A count that says it was made before cases were put out never gets those cases asked for again, in whatever order things arrive, and after a restart too. A report that's been taken back doesn't count as cases put out, but those before it still do.
+8. A count that says it was made before cases were put out never gets those cases asked for again, in whatever order things arrive, and after a restart too. Cases that have been taken back don't count as put out, but the rest of their report, and the reports before it, still do.
 9. A count that says it's older never replaces a newer one.
 10. Only a scanner saves a count, in its own name, and none is dated later than it arrived.
 11. No shelf is on two trips, and what a trip says to put out always fits, whatever has changed since it started.
@@ -20,11 +20,13 @@
 14. A restock is taken back once at most, and only by whoever recorded it or a manager.
 15. An undo changes no other shelf.
 16. A manager can remove another, however many invitations that one has tried to send.
+17. An undo takes back only cases of the latest restock, and never more than it names.
+18. Cases that stay recorded after an undo are never asked for again by a count that's dated before them.
 
 ## Other rules
 - There is one store, and a product has one shelf.
 - A product that's removed and added again is a new shelf. So a count from before the removal is taken, and can ask for cases that are already out. A restock from before it can't be taken back.
-- A count that says it's older than the shelf's count or restock is refused even after the server's clock is set back. So once a fast server clock is put right, a shelf that was restocked meanwhile takes only counts with no `at` until that time comes round, or that restock is taken back.
+- A count that says it's older than the shelf's count or restock is refused even after the server's clock is set back. So once a fast server clock is put right, a shelf that was restocked meanwhile takes only counts with no `at` until that time comes round, or that restock is taken back whole.
 - Only a trip reserves a pick. Without one, staff report the cases that they've put out, and it shrinks by that many. So each of these leaves a shelf's record wrong until it's next counted, though an undo can put the last two right:
   - Two people set off with the same pick, or a count shrinks it while they're on their way. A report of more than is left is refused whole, so the rest is still asked for. A refused report makes no count out of date.
   - The shelf is counted after the cases go out, but before they're reported. If they'd fit again they're added again, and a real gap gets no pick.

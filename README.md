@@ -37,7 +37,7 @@ Count the shelf, read the pick list, and report the cases that were put out.
 | `GET /flags` | staff | The shelves that are over capacity, by location |
 | `GET /updates` | staff | Server-sent events: `changed` at once, and whenever a shelf or a trip changes. Read the lists again at each. It ends when the session does |
 | `POST /products/:sku/restocks` `{cases}` | staff | Takes cases that were put out off the pick. More than the pick gets 409 `no_room` |
-| `POST /products/:sku/undo` | whoever recorded it, or a manager | Takes back the shelf's latest restock. If there's none, it's 409 `nothing_to_undo` |
+| `POST /products/:sku/undo` `{cases}` | whoever recorded it, or a manager | Takes back the shelf's latest restock, or just `cases` of it. The body is optional. If there's none, it's 409 `nothing_to_undo` |
 | `POST /trips` `{max_cases, aisle}` | staff | Starts the caller's trip. `aisle` is optional |
 | `GET /trips`, `GET /trips/:id` | staff | Every open trip, oldest first, as `{trips}`, or one |
 | `POST /trips/:id/finish` `{no_stock}` | its holder | Records the trip's cases as put out, and ends it. `no_stock` is optional |
@@ -99,20 +99,28 @@ If the wrong shelf was reported, or a trip was finished with cases still on the 
 
     curl 127.0.0.1:8080/products/beans/undo -X POST --oauth2-bearer $TOKEN
 
-The units that the restock added come off `on_shelf`, even if the pack size has changed since, and the answer is the shelf. If some of the cases did go out, report those again.
-- There's one step of undo. Once a restock is taken back, the one before it can't be, though a new one can.
+The units that the restock added come off `on_shelf`, even if the pack size has changed since, and the answer is the shelf.
+
+**If some of the cases did go out, name just those that didn't.** That works even while the shelf is on someone else's trip, when a new report would get `on_trip`. Sent in place of the undo above, this leaves the beans at 17.
+
+    curl 127.0.0.1:8080/products/beans/undo --oauth2-bearer $TOKEN --json '{"cases":1}'
+
+- No body, `{}` or a null `cases` takes back all of them, and so does naming them all. `cases` below 1, an unknown field or a body that can't be read gets 400, and more cases than were recorded gets 409 `too_many_cases`.
+- There's one step of undo. Once any of a restock is taken back, neither the rest nor the one before it can be, though a new one can.
 - Any member of staff gets 409 `nothing_to_undo` if the shelf has no restock, **if it's been counted since,** or if its restock was saved by a version without undo. Otherwise, anyone but its recorder or a manager gets 403.
 - A line that's finished with no cases, or as `no_stock`, also leaves `nothing_to_undo` until the shelf is restocked again. The earlier restock still makes a late count out of date. Canceling a trip leaves an undo possible.
-- The mistaken report no longer makes a late count out of date. An earlier restock still does.
+- A report that's taken back whole no longer makes a late count out of date. An earlier restock still does, and so does one with some of its cases left.
 - No trip is reopened, and no line is put back. A shelf that's on a trip stays on it, with the same `taken`, and `no_stock` stays as it is.
 
 That has limits:
 - An undo takes back whichever restock is the latest when it arrives. So a manager's can take back one that was reported a moment before, and so can a retry with no `idempotency-key`.
+- Once someone else has restocked the shelf, as by finishing their trip, an earlier mistake can only be put right by a count.
+- A restock that was saved before undos could name cases can only be taken back whole. With `cases` it gets 409 `cases_unknown`.
 - A retry of a report gets its first answer even after an undo, and records nothing. To report the shelf again, use a new key.
 
 ## Counts that arrive late
 A scanner that may hold counts back should send `at`, the time at which the shelf was counted, such as `2026-01-05T09:00:00Z` or `2026-01-05T10:00:00+01:00`. One that can't be read, or has no zone, gets 400. The shelf's `count.at` shows it in UTC.
-- A count is out of date if its `at` is earlier than the shelf's present count, or than the time at which a restock of that shelf was last reported, leaving out any that were undone. It changes nothing, and the shelf should be counted again. An equal time isn't earlier, and neither a count's age nor a change to the product matters.
+- A count is out of date if its `at` is earlier than the shelf's present count, or than the time at which a restock of that shelf was last reported, leaving out any that were undone whole. It changes nothing, and the shelf should be counted again. An equal time isn't earlier, and neither a count's age nor a change to the product matters.
 - A count with no `at` is dated on arrival, and is never out of date. One whose `at` is later than its arrival is treated as having none.
 
 That has limits:
@@ -139,7 +147,7 @@ A removal ends their invitations 100 at a time, and removes the manager with the
 **Proved of each action,** given a well-formed request from someone who may use its route:
 - **A count** of a known product is accepted unless its `at` is earlier than the shelf's count or last restock. It replaces the count before, and clears `no_stock`. It's dated at its `at` or its arrival, whichever is earlier.
 - **A report** is accepted exactly when the shelf has been counted, the cases fit, and any trip that it's on is the caller's and took at least that many. It takes just those cases off the pick, takes the shelf off the trip, and clears `no_stock`. A count that's dated before it is then out of date.
-- **An undo** is accepted exactly when the shelf has a restock to take back, and the caller recorded it or is a manager. It takes off just the units that were added, never goes below what was counted, leaves nothing more to undo, and changes no trip. Straight after a restock, it leaves the same pick, and the same counts out of date, as before that restock.
+- **An undo** is accepted exactly when the shelf has a restock to take back, the caller recorded it or is a manager, and it's known to have had any `cases` that are named. It takes off just those cases, at the pack size that they were recorded at, or else all that was added. It never goes below what was counted, leaves nothing more to undo, and changes no trip. Straight after a restock, a whole undo leaves the same pick, and the same counts out of date, as before that restock. If some cases stay, a count that's dated before them is still out of date.
 - **Saving a product** is refused only if it changes the pack size of a shelf that's on a trip. It leaves the shelf's count, restocks, trip and `no_stock` as they were.
 - **A finish** is accepted exactly when it's the holder's, and `no_stock` names only the trip's shelves. It ends the trip, and records each line's `cases` or marks it `no_stock`. It leaves nothing to undo on those shelves but the cases that it recorded. Each line in its reply has the `cases` that were recorded. That the reply leaves no line out is only tested.
 - **Canceling a trip** takes its shelves off it, and changes nothing else about them. Someone who's removed from the staff is left with no trip.
@@ -153,9 +161,9 @@ Both lists are about the functions that do the work. It's only tested that each 
 - Only a scanner saves a new count, in its own name and dated no later than it arrived. Cases that were put out earlier aren't added to it.
 - A count that's dated before its arrival is never earlier than the one that it replaces, or than the shelf's last restock.
 - Between counts, only a restock or an undo changes `on_shelf`, and neither changes what was counted.
-- A restock only adds whole cases, and doesn't overfill the shelf. It's saved with who recorded it, and what it added.
-- A shelf keeps the time of its last restock until its product is removed. That time only goes back at an undo, to what it was before that restock.
-- Only the latest restock since the count is taken back, once at most, and only by whoever recorded it or a manager. That takes off just what it added, and leaves the shelf's product, trip and `no_stock` alone.
+- A restock only adds whole cases, and doesn't overfill the shelf. It's saved with who recorded it, what it added, and the pack size.
+- A shelf keeps the time of its last restock until its product is removed. That time only goes back when all of that restock is undone, to what it was before.
+- Only the latest restock since the count is taken back, once at most, and only by whoever recorded it or a manager. That takes off what it added or some of its whole cases, and leaves the shelf's product, trip and `no_stock` alone.
 - A shelf is on one trip at most, and only on one that's open. It joins when the trip starts. Until it leaves, its `taken` and its pack size stay the same, and its product isn't removed.
 - A trip belongs to whoever started it. Only they restock its shelves, by no more than was taken. That takes the shelf off the trip, so no line is recorded twice.
 - Each change to a shelf or a trip raises the counter that `GET /updates` watches.
@@ -174,8 +182,8 @@ It's also proved that the routes for staff and scanners, and those that change a
 
 **Only tested,** besides what's named above:
 - That an out-of-date count is answered with `stale_count`, sends no event, and is still refused after a restart.
-- Which status a refused undo gets, and that a restock can still be taken back after a restart.
-- That a pick fits the real shelf, however late dated counts arrive, if the clocks are right, restocks are reported at once, and only mistaken ones are undone.
+- Which status a refused undo gets, how its body is read, and that a restock can still be taken back after a restart.
+- That a pick fits the real shelf, however late dated counts arrive, if the clocks are right, restocks are reported at once, and only cases that didn't go out are undone.
 - Which picks a new trip loads and how many, the order of trips and their lines, who may cancel one, and that one ends with its last line.
 - That someone who's removed while they're starting a trip is left with none.
 - The order of the lists.

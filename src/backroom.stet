@@ -105,37 +105,62 @@ fn save_restock(edit state: State, tx: Tx, sku: Sku, cases: SomeCases) -> ShelfV
   views.of_shelf(sku, shelf)
 }
 
-fn undo(caller: SignedIn<Text>, request: Request, sku: Sku) -> Response {
+data Undo is json.Json { cases: SomeCases? }
+
+// With no body or no `cases`, it's for the whole restock.
+fn undo(
+  caller: SignedIn<Text>,
+  request: Request,
+  sku: Sku,
+  body: http.Body,
+  wanted: http.Later<Undo>,
+) -> Response {
+  cases = if body.bytes.is_empty() { none } else { wanted.read().cases }
   database.write(request, caller, (state, tx) => {
     tx.log_after_commit("a restock of {sku} was undone by {tx.user_id}")
-    http.json_of(200, save_undo(edit state, tx, sku))
+    http.json_of(200, save_undo(edit state, tx, sku, cases))
   })
 }
 
-fn save_undo(edit state: State, tx: Tx, sku: Sku) -> ShelfView {
+fn save_undo(edit state: State, tx: Tx, sku: Sku, cases: SomeCases?) -> ShelfView {
   spec before = (old state).shelves.row(sku)
 
-  // Whoever recorded the latest restock can always take it back, and so can a manager.
+  // Whoever recorded the latest restock can always take it back, and so can a manager. They may
+  // name any number of the cases that it's known to have had.
   claim succeeds
     == (before?.count?.undoable is some(restock)
       and before?.no_stock == false
       and scanner_of(tx) is none
-      and (restock.staff_id == tx.user_id or tx.role >= manager_role))
+      and (restock.staff_id == tx.user_id or tx.role >= manager_role)
+      and if cases is some(named) {
+        restock.pack_size is some(size) and named * size <= restock.added
+      })
+
   claim if fails { state == old state }
 
   // No other shelf changes, and no trip does.
   claim state.shelves.differs_only_at((old state).shelves, sku) and state.trips == (old state).trips
 
-  // Just its units come off, there's nothing more to undo, and the reply shows what's left.
+  // Just the cases that were named come off, and its time stays if any of its cases do. There's
+  // nothing more to undo, and the reply shows what's left.
   claim if succeeds {
     before is some(was)
       and was.count is some(earlier)
       and earlier.undoable is some(restock)
       and state.shelves.row(sku) is some(shelf)
       and shelf.count is some(count)
-      and count.on_shelf == earlier.on_shelf - restock.added
+      and (if cases is some(named) {
+        restock.pack_size is some(size) and count.on_shelf == earlier.on_shelf - named * size
+      } else {
+        count.on_shelf == earlier.on_shelf - restock.added
+      })
       and count.undoable is none
-      and shelf.restocked_at == restock.previous_at
+      and shelf.restocked_at
+        == (if count.on_shelf > earlier.on_shelf - restock.added {
+          was.restocked_at
+        } else {
+          restock.previous_at
+        })
       and (shelf.product, shelf.line, shelf.no_stock) == (was.product, was.line, was.no_stock)
       and result == views.of_shelf(sku, shelf)
   }
@@ -155,7 +180,14 @@ fn save_undo(edit state: State, tx: Tx, sku: Sku) -> ShelfView {
   // The route takes no scanner's key, but the proofs of the store's rules can't see that.
   if scanner_of(tx) is not none { fail error.forbidden() }
   if latest.staff_id != tx.user_id and tx.role < manager_role { fail error.forbidden() }
-  shelf.undo()
+  if not shelf.undo(cases) {
+    if latest.pack_size is none {
+      fail error.conflict("This restock can only be taken back whole.", code: "cases_unknown")
+    }
+
+    fail error.conflict("That's more cases than this restock recorded.", code: "too_many_cases")
+  }
+
   state.shelves.put(sku, shelf)
   views.of_shelf(sku, shelf)
 }

@@ -7,9 +7,18 @@ pub type Location = Text where it.char_count() <= 100
 // `capacity` is how many units its facing holds, and `pack_size` is how many come in a case.
 pub data Product { name: ProductName, location: Location, capacity: Units, pack_size: PackSize }
 
-// What it takes to undo a restock: who recorded it, the units that it added, and the shelf's
-// `restocked_at` before it.
-pub data Restock { staff_id: Text, added: Units, previous_at: Moment? }
+// What it takes to undo a restock: who recorded it, the units that it added, the shelf's
+// `restocked_at` before it, and the pack size at the time, which an earlier version didn't save.
+pub data Restock { staff_id: Text, added: Units, previous_at: Moment?, pack_size: PackSize? = none }
+
+// The units in this many of its cases, or in all of them. It's none if it isn't known to have had
+// that many.
+fn Restock.units_in(self, cases: SomeCases?) -> Units? {
+  named = cases else return @added
+  pack_size = try @pack_size
+  if named > @added / pack_size { return none }
+  named * pack_size
+}
 
 // `on_shelf` is the units that were counted, plus those that have been put out since. `at` is when
 // they were counted, which may be long before the count arrived. `undoable` is the latest restock,
@@ -127,7 +136,7 @@ pub fn Shelf.restock(edit self, cases: Cases, staff_id: Str, now: Moment) -> Boo
   count = @count else return false
   if cases > @cases_due() { return false }
   added = cases * @product.pack_size
-  undoable = Restock { staff_id, added, previous_at: @restocked_at }
+  undoable = Restock { staff_id, added, previous_at: @restocked_at, pack_size: @product.pack_size }
   @count = Count { ..count, on_shelf: count.on_shelf + added, undoable }
   @restocked_at = max(now, @restocked_at else now)  // The server's clock may have been set back.
   @line = none
@@ -135,18 +144,28 @@ pub fn Shelf.restock(edit self, cases: Cases, staff_id: Str, now: Moment) -> Boo
   true
 }
 
-// Takes back the latest restock, if there is one. The one before it can't then be taken back.
-pub fn Shelf.undo(edit self) {
-  count = @count else return
-  restock = @undoable() else return
-  @count = Count { ..count, on_shelf: count.on_shelf - restock.added, undoable: none }
-  @restocked_at = restock.previous_at
+// Takes back this many cases of the latest restock, or all of them, and leaves nothing more to
+// undo. Returns false if there's no such restock, or it isn't known to have had that many.
+pub fn Shelf.undo(edit self, cases: SomeCases?) -> Bool {
+  count = @count else return false
+  restock = @undoable() else return false
+  units = restock.units_in(cases) else return false
+  @count = Count { ..count, on_shelf: count.on_shelf - units, undoable: none }
+  if units == restock.added { @restocked_at = restock.previous_at }
+  true
 }
 
 // A report that's taken back leaves the same pick, and the same counts out of date, as if it had
 // never been made.
-pub proof fn undo_reverses_restock(was: Shelf, cases: SomeCases, staff_id: Text, now: Moment) {
-  claim if restocked_and_undone(was, cases, staff_id, now) is some(shelf) {
+pub proof fn undo_reverses_restock(
+  was: Shelf,
+  cases: SomeCases,
+  named: SomeCases?,
+  staff_id: Text,
+  now: Moment,
+) {
+  require named is none or named == cases
+  claim if restocked_and_undone(was, cases, named, staff_id, now) is some(shelf) {
     shelf.count?.on_shelf == was.count?.on_shelf
       and shelf.pick() == was.pick()
       and shelf.undoable() is none
@@ -154,10 +173,32 @@ pub proof fn undo_reverses_restock(was: Shelf, cases: SomeCases, staff_id: Text,
   }
 }
 
-spec fn restocked_and_undone(was: Shelf, cases: SomeCases, staff_id: Str, now: Moment) -> Shelf? {
+// The cases that weren't named stay recorded, and no count from before them can ask for them again.
+pub proof fn partial_undo_keeps_the_rest(
+  was: Shelf,
+  cases: SomeCases,
+  named: SomeCases,
+  staff_id: Text,
+  now: Moment,
+) {
+  require named < cases
+  claim if restocked_and_undone(was, cases, named, staff_id, now) is some(shelf) {
+    was.count is some(earlier)
+      and shelf.count?.on_shelf == earlier.on_shelf + (cases - named) * was.product.pack_size
+      and every at: Moment { shelf.outdates(at) == (at < now or was.outdates(at)) }
+  }
+}
+
+spec fn restocked_and_undone(
+  was: Shelf,
+  cases: SomeCases,
+  named: SomeCases?,
+  staff_id: Str,
+  now: Moment,
+) -> Shelf? {
   var shelf = was
   if not shelf.restock(cases, staff_id, now) { return none }
-  shelf.undo()
+  _ = shelf.undo(named)
   shelf
 }
 
@@ -208,5 +249,6 @@ pub spec fn Shelf.is_finished_from(
     and count.undoable is some(restock)
     and (restock.staff_id, restock.previous_at) == (staff_id, was.restocked_at)
     and restock.added == count.on_shelf - earlier.on_shelf
+    and restock.pack_size == @product.pack_size
     and @restocked_at == max(now, was.restocked_at else now)
 }

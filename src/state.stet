@@ -259,7 +259,7 @@ pub State is saved_state.Stored {
       shelf = now else return true
       if is_restock(was, shelf, tx) {
         shelf.restocked_at == max(tx.now, was?.restocked_at else tx.now)
-      } else if is_undo(was, shelf, tx) {
+      } else if is_undo(was, shelf, tx) and is_all_taken_back(was, shelf) {
         shelf.restocked_at == was?.undoable()?.previous_at
       } else {
         shelf.restocked_at == was?.restocked_at
@@ -366,6 +366,7 @@ inline fn undo_rules(before: State, after: State, edit tx: Tx) {
         and restock.staff_id == tx.user_id
         and restock.added == count.on_shelf - earlier.on_shelf
         and restock.previous_at == was?.restocked_at
+        and restock.pack_size == shelf.product.pack_size
   })
 
   kept_restocks_noted = tx.keeps_rule("a restock saves what would undo it", restocks_noted)
@@ -374,7 +375,10 @@ inline fn undo_rules(before: State, after: State, edit tx: Tx) {
   // Its time is left to the rule about the time of the last restock.
   undos_exact = all_undos(before, after, tx, (was, restock, shelf) => {
     (earlier, count) = (was.count else return false, shelf.count else return false)
-    count.on_shelf == earlier.on_shelf - restock.added
+    taken_off = earlier.on_shelf - count.on_shelf
+    is_some_cases =
+      restock.pack_size is some(size) and 0 < taken_off < restock.added and taken_off % size == 0
+    (taken_off == restock.added or is_some_cases)
       and (count.units, count.at) == (earlier.units, earlier.at)
       and count.scanner_id == earlier.scanner_id
       and (shelf.product, shelf.line, shelf.no_stock) == (was.product, was.line, was.no_stock)
@@ -437,6 +441,12 @@ fn is_undo(was: Shelf?, shelf: Shelf, tx: Tx) -> Bool {
     and count.undoable is none
     and not is_new_count(count, tx)
     and not is_empty_finish(was, shelf)
+}
+
+fn is_all_taken_back(was: Shelf?, shelf: Shelf) -> Bool {
+  was?.count is some(earlier)
+    and earlier.undoable is some(restock)
+    and shelf.count?.on_shelf == earlier.on_shelf - restock.added
 }
 
 // A line that's finished with no cases leaves nothing to undo, and the rest of the count as it was.

@@ -1,3 +1,4 @@
+import ./picking { PackSize }
 import ./shelf { Line }
 
 // These break each rule on purpose. The routes never do, so nothing else would notice if a rule
@@ -14,7 +15,7 @@ const counted_beans = Shelf { product: beans, count: last_count, restocked_at: l
 const loaded_soup = Shelf { ..counted_beans, line: Line { trip_id: "anns", taken: 2 } }
 
 const undone_rice = loaded_soup
-const anns_restock = Restock { staff_id: "ann", added: 6, previous_at: last_restock }
+const anns_restock = Restock { staff_id: "ann", added: 6, previous_at: last_restock, pack_size: 6 }
 
 const misreported_rice = Shelf {
   ..undone_rice,
@@ -45,7 +46,10 @@ fn broken_by(author: Author, make_edit: fn(edit State)) -> Text {
   before.shelves.put("soup", loaded_soup)
   before.shelves.put("rice", misreported_rice)
   before.trips.put("anns", Trip { staff_id: "ann", started_at: now })
+  broken_from(before, author, make_edit)
+}
 
+fn broken_from(before: State, author: Author, make_edit: fn(edit State)) -> Text {
   var after = copy before, tx = saved_state.fake_tx(author.user_id, now, author.role)
   make_edit(edit after)
   saved_state.run_rules(before, after, edit tx)
@@ -63,8 +67,13 @@ fn broken_by_shelf(author: Author, shelf: Shelf) -> Text {
 }
 
 fn restocked_to(on_shelf: Size, author: Author = :worker) -> Shelf {
-  undoable = Size.of(on_shelf - last_count.on_shelf)
-    .map(added => Restock { staff_id: author.user_id, added, previous_at: last_restock })
+  undoable = Size.of(on_shelf - last_count.on_shelf).map(added => Restock {
+    staff_id: author.user_id,
+    added,
+    previous_at: last_restock,
+    pack_size: 6,
+  })
+
   Shelf { product: beans, count: Count { ..last_count, on_shelf, undoable }, restocked_at: now }
 }
 
@@ -233,6 +242,8 @@ test "a restock saves what would undo it" {
     some(Restock { ..anns_restock, added: 12 }),
     some(Restock { ..anns_restock, previous_at: none }),
     some(Restock { ..anns_restock, previous_at: now }),
+    some(Restock { ..anns_restock, pack_size: none }),
+    some(Restock { ..anns_restock, pack_size: 3 }),
   ] {
     shelf = Shelf { ..restocked_to(17), count: Count { ..last_count, on_shelf: 17, undoable } }
     expect broken_by_shelf(:worker, shelf)
@@ -262,8 +273,10 @@ test "only its recorder or a manager undoes a restock" {
 
 test "an undo only takes off what the restock added" {
   broken = "an undo only takes off what the restock added"
+  miscounted = Count { ..last_count, on_shelf: each(5, 12, 17, 23) }
+  expect broken_by_rice(:manager, Shelf { ..misreported_rice, count: miscounted }) == broken
+
   for count in [
-    Count { ..last_count, on_shelf: each(5, 12, 17, 23) },
     Count { ..last_count, units: 11 },
     Count { ..last_count, at: now },
     Count { ..last_count, scanner_id: "spare" },
@@ -284,6 +297,40 @@ test "an undo puts back the time of the restock before" {
   restocked_at = each(none, misreported_rice.restocked_at, some(now))
   expect broken_by_rice(:worker, Shelf { ..undone_rice, restocked_at })
     == "a shelf keeps the time of its last restock"
+}
+
+// Ann takes a restock of two cases down to this level, and leaves this as the time of the last one.
+fn broken_by_partial_undo(on_shelf: Size, restocked_at: Moment, pack_size: PackSize? = 6) -> Text {
+  var before = State {}
+  undoable = Restock { ..anns_restock, added: 12, pack_size }
+  before.shelves.put("beans", Shelf {
+    product: beans,
+    count: Count { ..last_count, on_shelf: 23, undoable },
+    restocked_at: now,
+  })
+
+  broken_from(before, :worker, state => {
+    state.shelves.put("beans", Shelf {
+      product: beans,
+      count: Count { ..last_count, on_shelf },
+      restocked_at,
+    })
+  })
+}
+
+test "an undo of part of a restock takes off whole cases, and keeps its time" {
+  broken = "an undo only takes off what the restock added"
+  expect broken_by_partial_undo(17, now) == ""
+  expect broken_by_partial_undo(17, last_restock) == "a shelf keeps the time of its last restock"
+  expect broken_by_partial_undo(each(5, 16, 23, 29), now) == broken
+  expect broken_by_partial_undo(17, now, pack_size: none) == broken
+}
+
+test "a restock that an earlier version saved can only be taken back whole" {
+  undoable = Restock { ..anns_restock, pack_size: none }
+  var shelf = Shelf { ..misreported_rice, count: Count { ..last_count, on_shelf: 17, undoable } }
+  expect not shelf.undo(1) and shelf.count?.on_shelf == 17
+  expect shelf.undo(none) and shelf == undone_rice
 }
 
 test "an undo leaves nothing to undo" {
