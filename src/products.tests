@@ -1,5 +1,7 @@
 import server/scenarios { anonymous, kill, start }
-import ./scenes { hire, listed, open_store, send_count, signed_in, save_product, with_server }
+import ./scenes {
+  put_out, undo, hire, listed, open_store, send_count, signed_in, save_product, with_server,
+}
 
 test "a manager adds a product, and changes it after a crash" with scenarios {
   with_server(() => {
@@ -20,7 +22,7 @@ test "a product that makes no sense is refused" with scenarios {
     boss = signed_in("boss")
     expect save_product(boss, "beans", 30, 0).status() == 400
     expect save_product(boss, "beans", -1, 12).status() == 400
-    expect save_product(boss, "be%20ans", 30, 12).status() == 404
+    expect save_product(boss, "be%20ans", 30, 12).status() == 400
     expect boss.put("/products/beans", `{"name":" ","capacity":30,"pack_size":12}`).status() == 400
     expect boss.put("/products/beans", `{"name":"a","capacity":30,"pack_size":1.5}`).status() == 400
   })
@@ -40,5 +42,36 @@ test "staff can look products up, and a removed one leaves every list" with scen
     expect store.boss.delete("/products/beans").status() == 404
     expect ann.get("/products/beans").status() == 404
     expect listed(ann, "/products") == "peas:1" and listed(ann, "/picks") == "peas:1"
+  })
+}
+
+test "saving a product with a bad SKU says what a SKU may be" with scenarios {
+  with_server(() => {
+    boss = signed_in("boss")
+    for sku in ["a.b", "a".repeat(65)] {
+      refused = save_product(boss, sku, 30, 12)
+      expect refused.status() == 400
+      expect refused.text_at("message")
+        .contains("1 to 64 ASCII letters, digits, hyphens and underscores")
+    }
+
+    expect boss.get("/products").int_at("items.size") == 0
+    expect save_product(boss, "a".repeat(64), 30, 12).status() == 201
+    expect save_product(hire(boss, "ann"), "a.b", 30, 12).status() == 403
+  })
+}
+
+test "the other routes don't find a bad SKU" with scenarios {
+  with_server(() => {
+    store = open_store()
+    for reply in [
+      store.boss.get("/products/a.b"),
+      store.boss.delete("/products/a.b"),
+      send_count(store.scanner, "a.b", 1),
+      put_out(store.boss, "a.b", 1),
+      undo(store.boss, "a.b"),
+    ] {
+      expect reply.status() == 404
+    }
   })
 }
