@@ -75,3 +75,20 @@ test "the other routes don't find a bad SKU" with scenarios {
     }
   })
 }
+
+test "whatever its SKU, a good product is added or gets 400" (start_of_sku: Text, byte: u8)
+    with scenarios {
+  allowed = "abcdefghijklmnopqrstuvwxyzABCDEFGHIJKLMNOPQRSTUVWXYZ0123456789-_"
+  with_server(() => {
+    boss = signed_in("boss")
+    var added = 0
+    for sku in [concat([start_of_sku, "a"]), concat([[byte], "b"])] {
+      is_good = sku.size <= 64 and sku.all(each_byte => allowed.bytes.has(each_byte))
+      path = sku.map(each_byte => "%{each_byte.hex(2)}").join("")
+      expect save_product(boss, path, 30, 12).status() == if is_good { 201 } else { 400 }
+      if is_good { added += 1 }
+    }
+
+    expect boss.get("/products").int_at("items.size") == added
+  })
+}
