@@ -43,7 +43,7 @@ Count the shelf, read the pick list, and report the cases that were put out.
 | `POST /trips/:id/finish` `{no_stock}` | its holder | Records the trip's cases as put out, and ends it. `no_stock` is optional |
 | `DELETE /trips/:id` | its holder, or a manager | Ends a trip with nothing recorded |
 | `GET /products`, `GET /products/:sku` | staff | Every shelf by SKU, or one |
-| `PUT /products/:sku` `{name, location, capacity, pack_size}`, `DELETE /products/:sku` | manager | Adds, changes or removes a product. `location` is optional |
+| `PUT /products/:sku` `{name, location, capacity, pack_size}`, `DELETE /products/:sku` | manager | Adds, changes or removes a product. `location` is optional. Saving one with a bad SKU gets 400, which says what a SKU may be |
 | `POST /staff` `{email}`, `GET /staff`, `DELETE /staff/:id` | manager | Mails a new hire a code, lists people, or removes one. Their trip is canceled, and a manager's open invitations go with them |
 | `POST /scanners` `{label, password}`, `GET /scanners`, `DELETE /scanners/:id` | manager | Makes a scanner's key, which is shown once, lists keys, or revokes one |
 | `POST /login` `{email, password}` | anyone | Returns a `token`, which works until `POST /logout` or for 30 days. Each person can have 20, and a further login ends the least recently used |

@@ -33,7 +33,13 @@ data ProductForm is json.Json {
   pack_size: PackSize,
 }
 
-fn save(manager: Staff<Text>, request: Request, sku: Sku, form: ProductForm) -> Response {
+// This is where a SKU is chosen, so a bad one is explained. Elsewhere it just isn't found.
+fn save(manager: Staff<Text>, request: Request, sku: Str, form: ProductForm) -> Response {
+  checked = error.check_field(
+    "sku",
+    Sku.of(sku),
+    "must be 1 to 64 ASCII letters, digits, hyphens and underscores",
+  )
   product = Product {
     name: form.name,
     location: form.location,
@@ -42,9 +48,9 @@ fn save(manager: Staff<Text>, request: Request, sku: Sku, form: ProductForm) -> 
   }
 
   database.write(request, manager, (state, tx) => {
-    tx.log_after_commit("{sku} was saved by {tx.user_id}")
-    status: u16 = if state.shelves.has(sku) { 200 } else { 201 }
-    http.json_of(status, put_product(edit state, sku, product))
+    tx.log_after_commit("{checked} was saved by {tx.user_id}")
+    status: u16 = if state.shelves.has(checked) { 200 } else { 201 }
+    http.json_of(status, put_product(edit state, checked, product))
   })
 }
 
