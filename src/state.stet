@@ -274,7 +274,8 @@ pub State is saved_state.Stored {
     in_order = shelves.all_changes(before.shelves, (_, was, now) => {
       shelf = now else return true
       count = shelf.count else return true
-      if was?.count == count or not is_new_count(count, tx) or count.at == tx.now { return true }
+      if was?.count == count or is_empty_finish(was, shelf) { return true }
+      if not is_new_count(count, tx) or count.at == tx.now { return true }
       count.at >= (was?.count?.at else count.at) and count.at >= (was?.restocked_at else count.at)
     })
 
