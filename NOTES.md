@@ -1,7 +1,7 @@
 # Notes
 
 ## Open questions
-- **Should a restock be taken back once its shelf has been counted again?** The ticket for undo doesn't say. That count replaced the restock's units with what was really there, so taking them off would go below what was counted, and ask for cases that don't fit or hide a flag. Rules 1 and 4 forbid that, so for now any accepted count leaves `nothing_to_undo`.
+None.
 
 ## Rules that must always hold
 1. What I bring out fits: the counted units, plus the picked cases times the pack size, never exceed the facing capacity.
@@ -36,6 +36,7 @@
 - An `aisle` that's empty or null is the same as none, and so is a `no_stock`. A SKU may be in `no_stock` twice, and its shelf is marked even if its line was for 0 cases.
 - A `no_stock` mark stays through changes to the product. Any accepted count clears it, even one that was made before the mark.
 - A line with no cases ends the chance to undo, whoever's trip it was on. If an earlier version finished it, that holds only for `no_stock`, since a line that had fallen to 0 left no trace.
+- A shelf that's been counted since its restock has `nothing_to_undo`, because the count replaced the restock's units.
 - An undo doesn't bring back a `no_stock` mark that the restock cleared, or a count that was refused because of it. That count can be sent again.
 - A restock belongs to a person and not to a session, and can be taken back at any age. Once they've been removed only a manager can do that, even if they're hired again.
 - A trip belongs to a person and not to a session, so logging out or resetting a password leaves it open.
@@ -43,7 +44,7 @@
 - A count up to 2^63 - 1 is accepted, so a product's barcode that's scanned into the quantity is flagged. A larger one gets 400.
 - An `at` of null is the same as none. A count's time is kept to the microsecond, and the server's own times are whole milliseconds.
 - A count that's the same as the present one, in its units, time and scanner, changes nothing unless it clears `no_stock`, so screens get no event.
-- A flag stays until the shelf is counted again, or its capacity is raised to fit.
+- A flag stays until the shelf is counted again, or it fits after a larger capacity or an undo.
 - Changing a product's capacity or pack size works its pick out again from what's on the shelf. If that no longer fits, the shelf is flagged.
 - A capacity may be 0, or smaller than a pack. Such a shelf is never picked for.
 - A SKU is 1 to 64 ASCII letters, digits, hyphens and underscores, and case matters. A name has up to 200 characters, and a location up to 100.

@@ -167,7 +167,7 @@ Both lists are about the functions that do the work. It's only tested that each 
 - A shelf is on one trip at most, and only on one that's open. It joins when the trip starts. Until it leaves, its `taken` and its pack size stay the same, and its product isn't removed.
 - A trip belongs to whoever started it. Only they restock its shelves, by no more than was taken. That takes the shelf off the trip, so no line is recorded twice.
 - Each change to a shelf or a trip raises the counter that `GET /updates` watches.
-- No manager is recorded as the sender of another invitation once they have 1,000. That the record has just the unaccepted ones, and that a removal ends them all in time, is only tested.
+- No change that records a manager as an invitation's sender leaves them with more than 1,000. That the first 1,000 are sent, that the record has just the open ones, and that a removal ends them all in time, is only tested.
 - Only `/login`, `/forgot`, `/reset` and `/healthz` can be used without signing in.
 
 It's also proved that the routes for staff and scanners, and those that change a product, are marked as being for managers. That the server then refuses other staff is only tested.
