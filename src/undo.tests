@@ -256,6 +256,8 @@ test "the largest restock can be taken back" with scenarios {
     expect level_and_pick(put_out(shift.ann, "rice", most)) == (most, 0)
     restart()
     expect level_and_pick(undo(shift.ann, "rice")) == (0, most)
+    _ = put_out(shift.ann, "rice", most)
+    expect level_and_pick(undo(shift.ann, "rice", most - 1)) == (1, most - 1)
   })
 }
 
@@ -291,6 +293,21 @@ test "whatever fails, an acknowledged undo is kept, and a retry isn't done twice
 
     if undone.end is :status(200) { expect shift.levels() == [5, 9, 0] }
     expect level_and_pick(undo(ann, "soup")) == (9, 2) and shift.levels() == [5, 9, 0]
+  })
+}
+
+test "whatever fails, undos of one case that race take back just one" with scenarios {
+  on_shift(shift => {
+    _ = put_out(shift.ann, "soup", 3)
+    people = [shift.ann, shift.boss]
+    replies = simulate(() => tasks.map_index(2, i => undo(people[i], "soup", 1)))
+    restart()
+
+    acknowledged = replies.count(reply => reply.end is :status(200))
+    expect acknowledged <= 1
+    if acknowledged == 1 { expect shift.levels() == [5, 15, 0] }
+    _ = undo(shift.ann, "soup", 1)
+    expect shift.levels() == [5, 15, 0]
   })
 }
 
