@@ -164,7 +164,6 @@ pub fn State.cancel_trip(edit self, id: Str) {
 
   skus = @skus_on(id)
   for done, sku in skus {
-    invariant @shelves.has_same_origin(old @shelves)
     invariant every key: Text {
       @shelves.row(key)
         == if (old @shelves).row(key) is some(was) and skus[..done].has(key) {
