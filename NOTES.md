@@ -47,7 +47,7 @@ None.
 - A flag stays until the shelf is counted again, or it fits after a larger capacity or an undo.
 - Changing a product's capacity or pack size works its pick out again from what's on the shelf. If that no longer fits, the shelf is flagged.
 - A capacity may be 0, or smaller than a pack. Such a shelf is never picked for.
-- A SKU is 1 to 64 ASCII letters, digits, hyphens and underscores, and case matters. A name has up to 200 characters, and a location up to 100.
+- A SKU is 1 to 64 ASCII letters, digits, hyphens and underscores, and case matters. A name has up to 200 characters, and a location up to 100. A path of over 4,096 bytes gets 414, and one with a control byte or a %2F gets a 400 that's about the path and not the SKU.
 - Locations are sorted as text, so write A02 to have it come before A10.
 - An address that can't be mailed can't be invited. A mail that fails later isn't reported to the manager, and the person stays listed as invited.
 - An invitation lasts a week. Inviting someone again before they accept sends a new one and ends the old, and so does `POST /forgot` until the week is up.

@@ -76,8 +76,22 @@ test "the other routes don't find a bad SKU" with scenarios {
   })
 }
 
-test "whatever its SKU, a good product is added or gets 400" (start_of_sku: Text, byte: u8)
-    with scenarios {
+// The server refuses a longer path before any route sees it.
+const max_path_size = 4_096
+
+test "a SKU that's too long even for a path gets 414" with scenarios {
+  with_server(() => {
+    (boss, room) = (signed_in("boss"), max_path_size - "/products/".size)
+    expect save_product(boss, "a".repeat(room), 30, 12).status() == 400
+    expect save_product(boss, "a".repeat(room + 1), 30, 12).status() == 414
+    expect save_product(boss, "%61".repeat(1_363), 30, 12).status() == 414
+  })
+}
+
+test "whatever its SKU, a good product is added or refused as a bad request" (
+  start_of_sku: Text,
+  byte: u8,
+) with scenarios {
   allowed = "abcdefghijklmnopqrstuvwxyzABCDEFGHIJKLMNOPQRSTUVWXYZ0123456789-_"
   with_server(() => {
     boss = signed_in("boss")
@@ -85,7 +99,8 @@ test "whatever its SKU, a good product is added or gets 400" (start_of_sku: Text
     for sku in [concat([start_of_sku, "a"]), concat([[byte], "b"])] {
       is_good = sku.size <= 64 and sku.all(each_byte => allowed.bytes.has(each_byte))
       path = sku.map(each_byte => "%{each_byte.hex(2)}").join("")
-      expect save_product(boss, path, 30, 12).status() == if is_good { 201 } else { 400 }
+      refusal = if "/products/{path}".size > max_path_size { 414 } else { 400 }
+      expect save_product(boss, path, 30, 12).status() == if is_good { 201 } else { refusal }
       if is_good { added += 1 }
     }
 
