@@ -10,7 +10,7 @@ An HTTP service that turns a grocery store's shelf counts into the backroom's pi
 |-|-|
 | `MANAGER_EMAIL`, `MANAGER_PASSWORD` | A manager to add, which the first start needs. To add another, start with a new address |
 | `MAIL_FROM` | The sender of invitations and reset codes |
-| `SMTP` | The mail relay, as HOST:PORT. With `log`, mail is printed instead |
+| `SMTP` | The mail relay, as HOST:PORT. It has to offer TLS, or else invitations get 201 and no mail goes. With `log`, mail is printed instead |
 | `SMTP_LOGIN` | user:password@HOST, if the relay needs a login |
 | `HOST`, `PORT`, `DATA` | Where it listens and keeps its data: 127.0.0.1, 8080 and data/ by default |
 | `HOSTS` | The names that it answers to once it's deployed |
@@ -113,7 +113,7 @@ The units that the restock added come off `on_shelf`, even if the pack size has 
 - No trip is reopened, and no line is put back. A shelf that's on a trip stays on it, with the same `taken`, and `no_stock` stays as it is.
 
 That has limits:
-- An undo takes back whichever restock is the latest when it arrives. So a manager's can take back one that was reported a moment before, and so can a retry with no `idempotency-key`.
+- An undo takes back whichever restock is the latest when it arrives. So a manager's can take back one that was reported a moment before, and so can a retry with no `idempotency-key`. A refused undo isn't remembered under its key, so its retry can take back a later restock too.
 - Once someone else has restocked the shelf, as by finishing their trip, an earlier mistake can only be put right by a count.
 - A restock that was saved before undos could name cases can only be taken back whole. With `cases` it gets 409 `cases_unknown`.
 - A retry of a report gets its first answer even after an undo, and records nothing. To report the shelf again, use a new key.
@@ -131,7 +131,7 @@ That has limits:
 ## When a manager leaves
 Removing a manager ends their sessions and their open invitations. But scanners' keys belong to the store, and go on working. So when a manager leaves, or their account is stolen:
 1. Note their `id` in `GET /staff`, and remove them.
-2. Replace each key in `GET /scanners` whose `creator` they are, since a copy could still send counts. Make a new key, put it on the scanner, and revoke the old one.
+2. Replace each key in `GET /scanners` whose `creator` they are, since a copy could still send counts. Make a new key, put it on the scanner, and revoke the old one. A new key forgets the scanner's retries, so let it finish sending first.
 3. Look through `GET /staff`, and remove any account that you don't know. They may have accepted an invitation to a second address of their own.
 
 A removal ends their invitations 100 at a time, and removes the manager with the last of them. So if it's cut short, as by a crash, send it again. Data from before the limit may have far more than 1,000, which takes a few seconds for each 100,000.
