@@ -2,8 +2,8 @@ import json
 import time
 import server/scenarios { Reply, TestClient, day, move_clock, power_loss, start, wait }
 import ./scenes {
-  Store, add_scanner, listed, now, open_store, put_out, save_product, scanner_with, send_count,
-  send_dated_count, undo, with_server,
+  Store, add_scanner, hears_of_change, is_conflict, keyed, level_and_pick, listed, now, on_shift,
+  open_store, put_out, save_product, scanner_with, send_count, send_dated_count, undo, with_server,
 }
 
 test "a count is answered with its pick, and replaces the one before" with scenarios {
@@ -29,6 +29,25 @@ test "a count has to be a whole number of a known product" with scenarios {
     for body in [`{"units":-1}`, `{"units":1.5}`, `{"units":null}`, `{}`] {
       expect scanner.post("/products/beans/counts", body).status() == 400
     }
+  })
+}
+
+test "the largest count is flagged, and one more is refused" with scenarios {
+  on_shift(shift => {
+    expect send_count(shift.scanner, "soup", Int.max_value()).json_at("pick.is_flagged") == "true"
+    too_large = `{"units":9223372036854775808}`
+    expect shift.scanner.post("/products/soup/counts", too_large).status() == 400
+  })
+}
+
+test "screens don't hear of a count that's the same as the present one" with scenarios {
+  on_shift(shift => {
+    at = now() - 30m
+    expect send_dated_count(shift.scanner, "soup", 4, at).status() == 200
+    screen = shift.ann.stream("/updates")
+    expect hears_of_change(screen)
+    expect send_dated_count(shift.scanner, "soup", 4, at).status() == 200
+    expect screen.read_for(2s).is_empty()
   })
 }
 
@@ -146,6 +165,19 @@ test "a retry of a dated count gets its first answer, even after a restock" with
   })
 }
 
+test "a scanner's new key forgets its retries" with scenarios {
+  on_shift(shift => {
+    scanner = keyed(shift.scanner, "count")
+    _ = send_count(scanner, "soup", 3)
+    _ = put_out(shift.ann, "soup", 3)
+    expect send_count(scanner, "soup", 3).status() == 200 and shift.levels() == [5, 21, 0]
+
+    rekeyed = keyed(scanner_with(add_scanner(shift.boss, "new")), "count")
+    expect level_and_pick(send_count(rekeyed, "soup", 3)) == (3, 3)
+    expect shift.levels() == [5, 3, 0]
+  })
+}
+
 test "a count's time has to be a real one, with a zone" with scenarios {
   with_server(() => {
     store = open_store()
@@ -185,6 +217,19 @@ test "setting the server's clock back doesn't let in a count from before a resto
     expect is_refused_as_stale(send_dated_count(store.scanner, "beans", 5, late_at))
     move_clock(2h)
     expect is_refused_as_stale(send_dated_count(store.scanner, "beans", 5, late_at))
+  })
+}
+
+test "a count under a fast server clock blocks dated ones, until one comes with no time"
+    with scenarios {
+  on_shift(shift => {
+    move_clock(5h)
+    _ = send_count(shift.scanner, "soup", 3)
+    move_clock(-5h)
+    expect is_conflict(send_dated_count(shift.scanner, "soup", 4, now()), "stale_count")
+    expect send_count(shift.scanner, "soup", 4).status() == 200
+    wait(1m)
+    expect send_dated_count(shift.scanner, "soup", 5, now() - 10s).status() == 200
   })
 }
 

@@ -1,6 +1,7 @@
 import server/scenarios { anonymous, kill, start }
 import ./scenes {
-  put_out, undo, hire, listed, open_store, send_count, signed_in, save_product, with_server,
+  put_out, undo, hire, listed, on_shift, open_store, send_count, signed_in, save_product,
+  with_server,
 }
 
 test "a manager adds a product, and changes it after a crash" with scenarios {
@@ -25,6 +26,40 @@ test "a product that makes no sense is refused" with scenarios {
     expect save_product(boss, "be%20ans", 30, 12).status() == 400
     expect boss.put("/products/beans", `{"name":" ","capacity":30,"pack_size":12}`).status() == 400
     expect boss.put("/products/beans", `{"name":"a","capacity":30,"pack_size":1.5}`).status() == 400
+  })
+}
+
+test "a name has up to 200 characters, and a location up to 100" with scenarios {
+  on_shift(shift => {
+    for (name_size, location_size, status) in [(200, 100, 200), (201, 100, 400), (200, 101, 400)] {
+      body = json.object()
+        .put("name", "é".repeat(name_size))
+        .put("location", "é".repeat(location_size))
+        .put("capacity", 24)
+        .put("pack_size", 6)
+      expect shift.boss.put("/products/soup", body.finish()).status() == status
+    }
+  })
+}
+
+test "case matters in a SKU" with scenarios {
+  on_shift(shift => {
+    expect save_product(shift.boss, "Soup", 24, 6).status() == 201
+  })
+}
+
+test "a page has 200 products, unless it's given a limit of 1 to 1,000" with scenarios {
+  on_shift(shift => {
+    boss = shift.boss
+    for i in 0..198 { _ = save_product(boss, "a{i.zero_pad(3)}", 24, 6) }
+    first = boss.get("/products")
+    expect first.int_at("items.size") == 200
+    rest = "/products?from={first.text_at("next")}"
+    expect listed(boss, rest) == "soup:3" and boss.get(rest).json_at("next") == "null"
+
+    for (limit, status) in [(1_000, 200), (0, 400), (1_001, 400)] {
+      expect boss.get("/products?limit={limit}").status() == status
+    }
   })
 }
 

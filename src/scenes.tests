@@ -195,3 +195,9 @@ pub fn path_of(trip: Reply) -> Text { "/trips/{trip.text_at("id")}" }
 pub fn Shift.levels(self) -> List<Int> {
   ["beans", "soup", "rice"].map(sku => @boss.get("/products/{sku}").int_at("count.on_shelf"))
 }
+
+// The `on_shelf` and the pick's cases in a reply, which has to be a 200.
+pub fn level_and_pick(reply: Reply) -> (Int, Int) {
+  expect reply.status() == 200
+  (reply.int_at("count.on_shelf"), reply.int_at("pick.cases"))
+}

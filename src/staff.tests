@@ -7,8 +7,8 @@ import server/scenarios {
 }
 import ./main
 import ./scenes {
-  is_conflict, server_settings, address_of, id_of, use_code, code_mailed_to, forget_password, hire,
-  open_store, send_count, invitation_for, signed_in, save_product, try_login, with_server,
+  is_conflict, keyed, server_settings, address_of, id_of, use_code, code_mailed_to, forget_password,
+  hire, open_store, send_count, invitation_for, signed_in, save_product, try_login, with_server,
 }
 
 // Asks for a code for this person, and sees that none is sent.
@@ -445,5 +445,14 @@ test "a manager can be replaced, but the store always keeps one" with scenarios 
 
     expect statuses.count(status => status == 204) == 1
     expect managers.count(manager => manager.get("/staff").status() == 200) == 1
+  })
+}
+
+test "a manager who removes themselves under a used key is told of the key" with scenarios {
+  with_server(() => {
+    (boss, path) = (signed_in("boss"), "/staff/{id_of("boss")}")
+    expect save_product(keyed(boss, "used"), "beans", 30, 12).status() == 201
+    expect is_conflict(keyed(boss, "used").delete(path), "key_reused")
+    expect is_conflict(keyed(boss, "new").delete(path), "self")
   })
 }

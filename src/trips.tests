@@ -1,9 +1,9 @@
 import tasks
 import server/scenarios { day, move_clock, power_loss, start, wait }
 import ./scenes {
-  Shift, finish_trip, first_picks, hears_of_change, id_of, is_conflict, keyed, lines_in, listed,
-  now, on_shift, path_of, put_out, save_product, send_count, send_dated_count, signed_in,
-  start_trip,
+  Shift, finish_trip, first_picks, hears_of_change, id_of, is_conflict, keyed, level_and_pick,
+  lines_in, listed, now, on_shift, path_of, put_out, save_product, send_count, send_dated_count,
+  signed_in, start_trip,
 }
 
 test "a trip takes empty shelves first, and nobody else can fetch its picks" with scenarios {
@@ -70,6 +70,22 @@ test "lines are in order of their present location, and then of SKU" with scenar
     _ = save_product(shift.boss, "beans", 30, 12, "C01")
     _ = save_product(shift.boss, "soup", 24, 6, "B01")
     expect lines_in(shift.ann.get(path)) == "rice:2/2 soup:3/3 beans:2/2"
+  })
+}
+
+test "a line stays on its trip through 0 cases, and through a move out of its aisle"
+    with scenarios {
+  on_shift(shift => {
+    trip = start_trip(shift.ann, 7, "A")
+    for (units, cases) in [(24, 0), (9, 2), (0, 3)] {
+      _ = send_count(shift.scanner, "soup", units)
+      expect lines_in(shift.ann.get(path_of(trip))) == "beans:2/2 soup:{cases}/3"
+    }
+
+    _ = save_product(shift.boss, "beans", 30, 12, "C01")
+    expect lines_in(finish_trip(shift.ann, trip)) == "soup:3/3 beans:2/2"
+    expect level_and_pick(shift.ann.get("/products/soup")) == (18, 1)
+    expect shift.levels() == [29, 18, 0]
   })
 }
 

@@ -2,15 +2,9 @@
 import tasks
 import server/scenarios { Reply, day, move_clock, power_loss, start }
 import ./scenes {
-  finish_trip, first_picks, hears_of_change, hire, id_of, is_conflict, keyed, lines_in, listed, now,
-  on_shift, path_of, put_out, save_product, send_count, send_dated_count, signed_in, start_trip,
-  undo,
-}
-
-// The `on_shelf` and the pick's cases in a reply, which has to be a 200.
-fn level_and_pick(reply: Reply) -> (Int, Int) {
-  expect reply.status() == 200
-  (reply.int_at("count.on_shelf"), reply.int_at("pick.cases"))
+  finish_trip, first_picks, hears_of_change, hire, id_of, is_conflict, keyed, level_and_pick,
+  lines_in, listed, now, on_shift, path_of, put_out, save_product, send_count, send_dated_count,
+  signed_in, start_trip, undo,
 }
 
 fn has_nothing_to_undo(reply: Reply) -> Bool { is_conflict(reply, "nothing_to_undo") }
@@ -106,6 +100,29 @@ test "a retry of an undo gets its first answer, and leaves a newer restock alone
     retried = undo(keyed(ann, "undo"), "beans")
     expect retried.status() == 200 and retried.body == first.body and shift.levels() == [17, 3, 0]
     expect level_and_pick(undo(ann, "beans")) == (5, 2)
+  })
+}
+
+test "a retry of an undo of some cases gets its first answer, and its key can't name others"
+    with scenarios {
+  on_shift(shift => {
+    ann = keyed(shift.ann, "undo")
+    _ = put_out(shift.ann, "soup", 3)
+    first = undo(ann, "soup", 1)
+    expect level_and_pick(first) == (15, 1)
+    _ = put_out(shift.ann, "soup", 1)
+    retried = undo(ann, "soup", 1)
+    expect retried.status() == 200 and retried.body == first.body
+    expect is_conflict(undo(ann, "soup", 2), "key_reused") and shift.levels() == [5, 21, 0]
+  })
+}
+
+test "a refused undo isn't remembered, so its retry can take back a later restock" with scenarios {
+  on_shift(shift => {
+    boss = keyed(shift.boss, "undo")
+    expect has_nothing_to_undo(undo(boss, "soup"))
+    expect put_out(shift.bob, "soup", 3).status() == 200
+    expect level_and_pick(undo(boss, "soup")) == (3, 3)
   })
 }
 
@@ -246,6 +263,16 @@ test "an undo clears a flag only if what's left fits" with scenarios {
     _ = save_product(shift.boss, "beans", capacity, 12)
     expect level_and_pick(undo(shift.ann, "beans")) == (5, 0)
     expect listed(shift.ann, "/flags") == flags
+  })
+}
+
+test "an undo of some cases clears a flag if the rest fit" with scenarios {
+  on_shift(shift => {
+    _ = put_out(shift.ann, "soup", 3)
+    _ = save_product(shift.boss, "soup", 15, 6, "A02")
+    expect listed(shift.ann, "/flags") == "soup:0"
+    expect level_and_pick(undo(shift.ann, "soup", 1)) == (15, 0)
+    expect listed(shift.ann, "/flags") == ""
   })
 }
 
