@@ -11,6 +11,7 @@ import server/rules
 import server/saved_state { Tx }
 import server/verbs { Verbs }
 import ./state { database, manager_role, max_invitations, State, unknown_sender }
+import ./trips
 import ./views
 
 // How many people one change works on. The store takes a change this small even when it's full.
@@ -172,5 +173,5 @@ fn dismiss(edit state: State, edit tx: Tx, id: Str) {
 
   members.remove_account(edit tx, id, members.allowed_by_app(), database)
   state.invited_by.remove(id)
-  if state.trip_of(id) is some(trip_id) { state.cancel_trip(trip_id) }
+  if state.trip_of(id) is some(trip_id) { trips.cancel_trip(edit state, trip_id) }
 }

@@ -1,4 +1,6 @@
-// The stored data, and the rules that every change to it has to follow.
+// The stored data. Its parts have its indexes and its queries.
+part state/indexes, state/queries
+
 import server/saved_state { Tx }
 import server/store
 import ./shelf { Count, Product, Restock, Shelf }
@@ -19,74 +21,8 @@ pub type Sku = Text where 1 <= it.size <= 64 and it.bytes.all(byte => is_sku_byt
 
 fn is_sku_byte(byte: u8) -> Bool { byte.is_letter() or byte.is_digit() or byte is '-' | '_' }
 
-// What puts a shelf on each list, in the spec's terms and without the code's arithmetic.
-spec fn has_room_for_case(shelf: Shelf) -> Bool {
-  shelf.count is some(count) and count.on_shelf + shelf.product.pack_size <= shelf.product.capacity
-}
-
-spec fn is_to_pick(shelf: Shelf) -> Bool { has_room_for_case(shelf) and shelf.line is none }
-
-spec fn is_over_capacity(shelf: Shelf) -> Bool {
-  shelf.count is some(count) and count.on_shelf > shelf.product.capacity
-}
-
-pub data ShelfIndexes {
-  // The shelves that need someone's attention, by location.
-  to_pick: store.Index<Text>,
-  flagged: store.Index<Text>,
-
-  // The picks that a new trip may take, by location, with the empty shelves kept apart.
-  to_load_first: store.Index<Text>,
-  to_load_next: store.Index<Text>,
-
-  on_trip: store.Index<Text>,  // by the trip's id
-}
-
-pub ShelfIndexes is store.Indexes<Text, Shelf> {
-  fn add_keys(edit self, _sku: Text, shelf: Shelf) {
-    // A shelf is filed under its own location, on just the list that it belongs on.
-    claim every key: Text {
-      @to_pick.has(key)
-        == ((old @to_pick).has(key) or key == shelf.product.location and is_to_pick(shelf))
-    }
-
-    claim every key: Text {
-      @flagged.has(key)
-        == ((old @flagged).has(key) or key == shelf.product.location and is_over_capacity(shelf))
-    }
-
-    claim every key: Text {
-      @on_trip.has(key) == ((old @on_trip).has(key) or key == shelf.line?.trip_id)
-    }
-
-    if shelf.line is some(line) { @on_trip.add(line.trip_id) }
-    pick = shelf.pick() else return
-    location = shelf.product.location
-    if pick.is_flagged { @flagged.add(location) }
-    if pick.cases == 0 or shelf.line is not none { return }
-    @to_pick.add(location)
-    if shelf.no_stock { return }
-    if shelf.count?.on_shelf == 0 {
-      @to_load_first.add(location)
-    } else {
-      @to_load_next.add(location)
-    }
-  }
-}
-
 // An open trip. Its lines are on its shelves, and nothing is kept of one that has ended.
 pub data Trip { staff_id: Text, started_at: Moment }
-pub data TripIndexes { holder: store.Index<Text> }
-
-pub TripIndexes is store.Indexes<Text, Trip> {
-  fn add_keys(edit self, _id: Text, trip: Trip) { @holder.add_unique(trip.staff_id) }
-}
-
-pub data InvitationIndexes { sender: store.Index<Text> }
-
-pub InvitationIndexes is store.Indexes<Text, Text> {
-  fn add_keys(edit self, _invitee: Text, sender: Text) { @sender.add(sender) }
-}
 
 pub type State {
   pub shelves: store.Table<Text, Shelf, store.InMemory, ShelfIndexes> = store.Table(),  // by SKU
@@ -98,98 +34,6 @@ pub type State {
 }
 
 pub State is store.Tables
-
-pub type ByLocation = store.Iter<Text, Shelf, store.InMemory, store.ByIndex<Text>>
-
-pub fn State.shelves_to_pick(self) -> ByLocation { @shelves.all_by(it => it.to_pick) }
-pub fn State.flagged_shelves(self) -> ByLocation { @shelves.all_by(it => it.flagged) }
-
-// The SKUs of the first picks that a trip to this aisle would load, in that order.
-pub fn State.next_to_load(self, aisle: Str, limit: Int) -> List<Text> {
-  empty = @shelves.all_by(it => it.to_load_first).with_prefix(aisle).limit(limit).keys()
-  others = @shelves.all_by(it => it.to_load_next).with_prefix(aisle).limit(limit - empty.size)
-  empty + others.keys()
-}
-
-// The SKUs of a trip's shelves, in order.
-pub fn State.skus_on(self, trip_id: Str) -> List<Text> {
-  claim every sku: Text {
-    result.has(sku) == (@shelves.row(sku)?.line?.trip_id == trip_id)
-  }
-
-  claim every i in 0..result.size {
-    every j in 0..i { result[j] != result[i] }
-  }
-
-  @shelves.all_with_key(it => it.on_trip, trip_id).keys()
-}
-
-pub fn State.line_count(self, trip_id: Str) -> Int { @shelves.count_by(it => it.on_trip, trip_id) }
-
-pub fn State.indexed_shelf(self, sku: Str) -> Shelf {
-  @shelves.get(sku) else panic("an index only has the SKUs of stored shelves")
-}
-
-pub fn State.invitation_count(self, sender: Str) -> Int {
-  @invited_by.count_by(it => it.sender, sender)
-}
-
-// The ids of the first few people who have an open invitation from this sender.
-pub fn State.invitees_of(self, sender: Str, limit: Int) -> List<Text> {
-  @invited_by.all_with_key(it => it.sender, sender).limit(limit).keys()
-}
-
-// The id of this person's open trip.
-pub fn State.trip_of(self, staff_id: Str) -> Text? {
-  claim every id: Text { (result == id) == (@trips.row(id)?.staff_id == staff_id) }
-
-  (id, _) = try @trips.find(it => it.holder, staff_id)
-  id
-}
-
-// Ends a trip with nothing recorded.
-pub fn State.cancel_trip(edit self, id: Str) {
-  claim @trips.row(id) is none and @trips.differs_only_at(old @trips, id)
-  claim @shelves.has_same_origin(old @shelves)
-
-  // Its shelves come off it, and nothing else about any shelf changes.
-  claim every sku: Text {
-    @shelves.row(sku)
-      == if (old @shelves).row(sku) is some(was) and was.line?.trip_id == id {
-        some(Shelf { ..was, line: none })
-      } else {
-        (old @shelves).row(sku)
-      }
-  }
-
-  skus = @skus_on(id)
-  for done, sku in skus {
-    invariant every key: Text {
-      @shelves.row(key)
-        == if (old @shelves).row(key) is some(was) and skus[..done].has(key) {
-          some(Shelf { ..was, line: none })
-        } else {
-          (old @shelves).row(key)
-        }
-    }
-
-    _ = @shelves.update(sku, shelf => { shelf.line = none })
-  }
-
-  @trips.remove(id)
-}
-
-// A gap is only left off the pick list while it's on a trip, and nobody is sent to a shelf that has
-// no room for a case.
-pub proof fn pick_list_is_exact(state: State, sku: Text) {
-  claim state.shelves_to_pick().keys().has(sku)
-    == (state.shelves.row(sku) is some(shelf) and is_to_pick(shelf))
-}
-
-pub proof fn flags_are_exact(state: State, sku: Text) {
-  claim state.flagged_shelves().keys().has(sku)
-    == (state.shelves.row(sku) is some(shelf) and is_over_capacity(shelf))
-}
 
 pub const database = saved_state.Database<State>.new()
 

@@ -1,5 +1,6 @@
 import ./picking { PackSize }
 import ./shelf { Line }
+import ./trips { cancel_trip }
 
 // These break each rule on purpose. The routes never do, so nothing else would notice if a rule
 // were weakened.
@@ -196,7 +197,7 @@ fn broken_by_start(sku: Str, staff_id: Str = "boss") -> Text {
 
 test "a shelf is only on an open trip" {
   broken = "a shelf is only on an open trip"
-  expect broken_by(:worker, state => state.cancel_trip("anns")) == ""
+  expect broken_by(:worker, state => cancel_trip(edit state, "anns")) == ""
   expect broken_by(:worker, state => state.trips.remove("anns")) == broken
   astray = Shelf { ..counted_beans, line: Line { trip_id: "unknown", taken: 1 } }
   expect broken_by_shelf(:worker, astray) == broken

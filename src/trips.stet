@@ -4,6 +4,7 @@ import json
 import server/http { Request, Response, SignedIn }
 import server/saved_state { Tx }
 import server/verbs { Verbs }
+import ./shelf { Shelf }
 import ./state { database, manager_role, State, Trip }
 import ./views { TripView }
 
@@ -140,8 +141,40 @@ fn cancel(caller: SignedIn<Text>, request: Request, id: Str) -> Response {
   database.write(request, caller, (state, tx) => {
     trip = error.found(state.trips.get(id))
     if trip.staff_id != tx.user_id and tx.role < manager_role { fail error.forbidden() }
-    state.cancel_trip(id)
+    cancel_trip(edit state, id)
     tx.log_after_commit("trip {id} was canceled by {tx.user_id}")
     http.empty(204)
   })
+}
+
+// Ends a trip with nothing recorded.
+pub fn cancel_trip(edit state: State, id: Str) {
+  claim state.trips.row(id) is none and state.trips.differs_only_at((old state).trips, id)
+  claim state.shelves.has_same_origin((old state).shelves)
+
+  // Its shelves come off it, and nothing else about any shelf changes.
+  claim every sku: Text {
+    state.shelves.row(sku)
+      == if (old state).shelves.row(sku) is some(was) and was.line?.trip_id == id {
+        some(Shelf { ..was, line: none })
+      } else {
+        (old state).shelves.row(sku)
+      }
+  }
+
+  skus = state.skus_on(id)
+  for done, sku in skus {
+    invariant every key: Text {
+      state.shelves.row(key)
+        == if (old state).shelves.row(key) is some(was) and skus[..done].has(key) {
+          some(Shelf { ..was, line: none })
+        } else {
+          (old state).shelves.row(key)
+        }
+    }
+
+    _ = state.shelves.update(sku, shelf => { shelf.line = none })
+  }
+
+  state.trips.remove(id)
 }
