@@ -1,5 +1,5 @@
 // The stored data. Its parts have its indexes, its queries and the rules on every change.
-part state/indexes, state/queries, state/rules
+part state/indexes, state/queries, state/rules, state/shelf_change
 
 import server/saved_state { Tx }
 import server/store

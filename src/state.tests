@@ -120,6 +120,16 @@ test "a restock can't change what was counted" {
   expect broken_by_count(:worker, count) == "only a scanner counts a shelf"
 }
 
+test "an undo can't change what was counted" {
+  count = each(
+    Count { ..last_count, units: 11 },
+    Count { ..last_count, at: now },
+    Count { ..last_count, scanner_id: "spare" },
+  )
+
+  expect broken_by_rice(:manager, Shelf { ..undone_rice, count }) == "only a scanner counts a shelf"
+}
+
 test "a restock only adds whole cases" {
   author = each(Author.manager, :worker)
   expect broken_by_shelf(author, restocked_to(17, author)) == ""
@@ -276,14 +286,6 @@ test "an undo only takes off what the restock added" {
   broken = "an undo only takes off what the restock added"
   miscounted = Count { ..last_count, on_shelf: each(5, 12, 17, 23) }
   expect broken_by_rice(:manager, Shelf { ..misreported_rice, count: miscounted }) == broken
-
-  for count in [
-    Count { ..last_count, units: 11 },
-    Count { ..last_count, at: now },
-    Count { ..last_count, scanner_id: "spare" },
-  ] {
-    expect broken_by_rice(:manager, Shelf { ..undone_rice, count }) == broken
-  }
 
   for shelf in [
     Shelf { ..undone_rice, line: none },

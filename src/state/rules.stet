@@ -30,10 +30,14 @@ inline fn count_rules(before: State, after: State, edit tx: Tx) {
   kept_counts_stay = tx.keeps_rule("a shelf never loses its count", counts_stay)
   proved require kept_counts_stay
 
-  scanners_count = all_restocks(before, after, tx, (was, count, _) => {
-    was is some(earlier)
-      and (count.units, count.at) == (earlier.units, earlier.at)
-      and count.scanner_id == earlier.scanner_id
+  // No other kind of change alters what was counted, or when, or by whom.
+  scanners_count = after.shelves.all_changes(before.shelves, (_, was, now) => {
+    shelf = now else return true
+    count = shelf.count else return true
+    kind_of_change(was, shelf, tx) is :new_count
+      or was?.count is some(earlier)
+        and (count.units, count.at) == (earlier.units, earlier.at)
+        and count.scanner_id == earlier.scanner_id
   })
 
   kept_scanners_count = tx.keeps_rule("only a scanner counts a shelf", scanners_count)
@@ -43,8 +47,7 @@ inline fn count_rules(before: State, after: State, edit tx: Tx) {
   in_order = after.shelves.all_changes(before.shelves, (_, was, now) => {
     shelf = now else return true
     count = shelf.count else return true
-    if was?.count == count or is_empty_finish(was, shelf) { return true }
-    if not is_new_count(count, tx) or count.at == tx.now { return true }
+    if kind_of_change(was, shelf, tx) is not :new_count or count.at == tx.now { return true }
     count.at >= (was?.count?.at else count.at) and count.at >= (was?.restocked_at else count.at)
   })
 
@@ -72,12 +75,11 @@ inline fn restock_rules(before: State, after: State, edit tx: Tx) {
   // Without the time of a restock, a count from before it would ask for those cases again.
   restocks_dated = after.shelves.all_changes(before.shelves, (_, was, now) => {
     shelf = now else return true
-    if is_restock(was, shelf, tx) {
-      shelf.restocked_at == max(tx.now, was?.restocked_at else tx.now)
-    } else if is_undo(was, shelf, tx) and is_all_taken_back(was, shelf) {
-      shelf.restocked_at == was?.undoable()?.previous_at
-    } else {
-      shelf.restocked_at == was?.restocked_at
+    match kind_of_change(was, shelf, tx) {
+      :restock => shelf.restocked_at == max(tx.now, was?.restocked_at else tx.now)
+      :whole_undo => shelf.restocked_at == was?.undoable()?.previous_at
+      :no_count | :same_count | :empty_finish | :new_count | :partial_undo =>
+        shelf.restocked_at == was?.restocked_at
     }
   })
 
@@ -90,7 +92,7 @@ inline fn restock_rules(before: State, after: State, edit tx: Tx) {
   restocks_noted = after.shelves.all_changes(before.shelves, (_, was, now) => {
     (shelf, earlier) = (now else return true, was?.count else return true)
     count = shelf.count else return true
-    not is_restock(was, shelf, tx)
+    kind_of_change(was, shelf, tx) is not :restock
       or count.undoable is some(restock)
         and restock.staff_id == tx.user_id
         and restock.added == count.on_shelf - earlier.on_shelf
@@ -103,15 +105,13 @@ inline fn restock_rules(before: State, after: State, edit tx: Tx) {
 }
 
 inline fn undo_rules(before: State, after: State, edit tx: Tx) {
-  // Its time is left to the rule about the time of the last restock.
+  // What was counted, and the time of the last restock, have rules of their own above.
   undos_exact = all_undos(before, after, tx, (was, restock, shelf) => {
     (earlier, count) = (was.count else return false, shelf.count else return false)
     taken_off = earlier.on_shelf - count.on_shelf
     is_some_cases =
       restock.pack_size is some(size) and 0 < taken_off < restock.added and taken_off % size == 0
     (taken_off == restock.added or is_some_cases)
-      and (count.units, count.at) == (earlier.units, earlier.at)
-      and count.scanner_id == earlier.scanner_id
       and (shelf.product, shelf.line, shelf.no_stock) == (was.product, was.line, was.no_stock)
   })
 
@@ -171,7 +171,7 @@ inline fn trip_rules(before: State, after: State, edit tx: Tx) {
   recorded_once = shelves.all_changes(before.shelves, (_, was, now) => {
     (line, earlier) = (was?.line else return true, was?.count else return true)
     (shelf, count) = (now else return true, now?.count else return true)
-    not is_restock(was, shelf, tx)
+    kind_of_change(was, shelf, tx) is not :restock
       or shelf.line is none
         and before.trips.get(line.trip_id)?.staff_id == tx.user_id
         and count.on_shelf - earlier.on_shelf <= i128(line.taken) * shelf.product.pack_size
@@ -204,7 +204,7 @@ inline fn all_restocks(
   after.shelves.all_changes(before.shelves, (_, was, now) => {
     shelf = now else return true
     count = shelf.count else return true
-    not is_restock(was, shelf, tx) or rule(was?.count, count, shelf.product)
+    kind_of_change(was, shelf, tx) is not :restock or rule(was?.count, count, shelf.product)
   })
 }
 
@@ -218,48 +218,7 @@ inline fn all_undos(
   after.shelves.all_changes(before.shelves, (_, was, now) => {
     (earlier, shelf) = (was else return true, now else return true)
     restock = earlier.undoable() else return true
-    not is_undo(was, shelf, tx) or rule(earlier, restock, shelf)
+    kind_of_change(was, shelf, tx) is not :whole_undo | :partial_undo
+      or rule(earlier, restock, shelf)
   })
-}
-
-// Any edit to a count is held to be a restock unless it's a scanner's new count, an undo or a line
-// that ends with no cases, so none escapes.
-fn is_restock(was: Shelf?, shelf: Shelf, tx: Tx) -> Bool {
-  shelf.count is some(count)
-    and was?.count != count
-    and not is_new_count(count, tx)
-    and not is_undo(was, shelf, tx)
-    and not is_empty_finish(was, shelf)
-}
-
-// An undo uses the latest restock up, and leaves none in its place.
-fn is_undo(was: Shelf?, shelf: Shelf, tx: Tx) -> Bool {
-  was?.undoable() is not none
-    and shelf.count is some(count)
-    and count.undoable is none
-    and not is_new_count(count, tx)
-    and not is_empty_finish(was, shelf)
-}
-
-fn is_all_taken_back(was: Shelf?, shelf: Shelf) -> Bool {
-  was?.count is some(earlier)
-    and earlier.undoable is some(restock)
-    and shelf.count?.on_shelf == earlier.on_shelf - restock.added
-}
-
-// A line that's finished with no cases leaves nothing to undo, and the rest of the count as it was.
-fn is_empty_finish(was: Shelf?, shelf: Shelf) -> Bool {
-  was?.line is not none
-    and shelf.line is none
-    and was?.count is some(earlier)
-    and shelf.count == Count { ..earlier, undoable: none }
-}
-
-// A new count is in the name of the scanner that's sending it, isn't dated later than it arrives,
-// and carries nothing over.
-fn is_new_count(count: Count, tx: Tx) -> Bool {
-  scanner_of(tx) == count.scanner_id
-    and count.at <= tx.now
-    and count.on_shelf == count.units
-    and count.undoable is none
 }
