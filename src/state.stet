@@ -49,10 +49,19 @@ pub State is saved_state.Stored {
 
   fn rules(before: State, after: State, edit tx: Tx) {
     // A new table won't compile until it's listed here.
-    State { shelves: _, trips: _, revision: _, invited_by: _ } = after
+    State { shelves, trips, revision, invited_by: _ } = after
+
+    // If this function had no `proved require` of its own, the prover would ask it, and not each
+    // route, to meet those in the functions below.
+    is_announced = shelves.all_changes(before.shelves, (_, _, _) => revision > before.revision)
+    kept_is_announced = tx.keeps_rule("a change to a shelf raises the revision", is_announced)
+    proved require kept_is_announced
+
+    trips_announced = trips.all_changes(before.trips, (_, _, _) => revision > before.revision)
+    kept_trips_announced = tx.keeps_rule("a change to a trip raises the revision", trips_announced)
+    proved require kept_trips_announced
 
     product_rules(before, after, edit tx)
-    revision_rules(before, after, edit tx)
     count_rules(before, after, edit tx)
     restock_rules(before, after, edit tx)
     undo_rules(before, after, edit tx)

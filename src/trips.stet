@@ -53,6 +53,10 @@ fn open_trip(edit state: State, tx: Tx, id: Str, max_cases: TrolleySize, aisle: 
 
   var room: Int = max_cases
   for sku in skus {
+    invariant every key: Text {
+      state.shelves.row(key)?.count == (old state).shelves.row(key)?.count
+    }
+
     if room == 0 { break }
     var shelf = state.indexed_shelf(sku)
     room -= shelf.load(id, room)

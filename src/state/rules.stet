@@ -8,18 +8,6 @@ inline fn product_rules(before: State, after: State, edit tx: Tx) {
   tx.guard_rule("only a manager changes a product", same_products or tx.role >= manager_role)
 }
 
-inline fn revision_rules(before: State, after: State, edit tx: Tx) {
-  is_announced =
-    after.shelves.all_changes(before.shelves, (_, _, _) => after.revision > before.revision)
-  kept_is_announced = tx.keeps_rule("a change to a shelf raises the revision", is_announced)
-  proved require kept_is_announced
-
-  trips_announced =
-    after.trips.all_changes(before.trips, (_, _, _) => after.revision > before.revision)
-  kept_trips_announced = tx.keeps_rule("a change to a trip raises the revision", trips_announced)
-  proved require kept_trips_announced
-}
-
 inline fn count_rules(before: State, after: State, edit tx: Tx) {
   // A count only goes when its product does.
   counts_stay = after.shelves.all_changes(before.shelves, (_, was, now) => {
@@ -75,11 +63,13 @@ inline fn restock_rules(before: State, after: State, edit tx: Tx) {
   // Without the time of a restock, a count from before it would ask for those cases again.
   restocks_dated = after.shelves.all_changes(before.shelves, (_, was, now) => {
     shelf = now else return true
-    match kind_of_change(was, shelf, tx) {
-      :restock => shelf.restocked_at == max(tx.now, was?.restocked_at else tx.now)
-      :whole_undo => shelf.restocked_at == was?.undoable()?.previous_at
-      :no_count | :same_count | :empty_finish | :new_count | :partial_undo =>
-        shelf.restocked_at == was?.restocked_at
+    kind = kind_of_change(was, shelf, tx)
+    if kind is :restock {
+      shelf.restocked_at == max(tx.now, was?.restocked_at else tx.now)
+    } else if kind is :whole_undo {
+      shelf.restocked_at == was?.undoable()?.previous_at
+    } else {
+      shelf.restocked_at == was?.restocked_at
     }
   })
 
