@@ -15,6 +15,7 @@ import ./accounts
 import ./backroom
 import ./counts
 import ./products
+import ./restocks
 import ./scanners
 import ./staff
 import ./state { database, manager_role }
@@ -34,6 +35,7 @@ fn add_routes(edit router: http.Router<Text>, mail_sender: Str) {
   backroom.add_routes(edit router)
   counts.add_routes(edit router)
   products.add_routes(edit router)
+  restocks.add_routes(edit router)
   scanners.add_routes(edit router)
   staff.add_routes(edit router)
   trips.add_routes(edit router)
