@@ -5,6 +5,7 @@ import server/http { Request, Response, SignedIn }
 import server/saved_state { Tx }
 import server/verbs { Verbs }
 import ./picking { SomeCases }
+import ./shelf { Restock, UndoRefusal }
 import ./state { database, manager_role, scanner_of, Sku, State }
 import ./views { ShelfView }
 
@@ -148,20 +149,24 @@ fn save_undo(edit state: State, tx: Tx, sku: Sku, cases: SomeCases?) -> ShelfVie
   }
 
   var shelf = error.found(state.shelves.get(sku))
-  latest = shelf.undoable()
-    else fail error.conflict("This shelf has no restock to take back.", code: "nothing_to_undo")
-
-  // The route takes no scanner's key, but the proofs of the store's rules can't see that.
-  if scanner_of(tx) is not none { fail error.forbidden() }
-  if latest.staff_id != tx.user_id and tx.role < manager_role { fail error.forbidden() }
-  if not shelf.undo(cases) {
-    if latest.pack_size is none {
-      fail error.conflict("This restock can only be taken back whole.", code: "cases_unknown")
-    }
-
-    fail error.conflict("That's more cases than this restock recorded.", code: "too_many_cases")
-  }
-
+  if shelf.restock_to_undo() is some(latest) and not may_undo(tx, latest) { fail error.forbidden() }
+  if shelf.undo(cases) is some(refusal) { fail error_for(refusal) }
   state.shelves.put(sku, shelf)
   views.of_shelf(sku, shelf)
+}
+
+fn may_undo(tx: Tx, latest: Restock) -> Bool {
+  // The route takes no scanner's key, but the proofs of the store's rules can't see that.
+  scanner_of(tx) is none and (latest.staff_id == tx.user_id or tx.role >= manager_role)
+}
+
+fn error_for(refusal: UndoRefusal) -> error.Error {
+  match refusal {
+    :nothing_to_undo =>
+      error.conflict("This shelf has no restock to take back.", code: "nothing_to_undo")
+    :cases_unknown =>
+      error.conflict("This restock can only be taken back whole.", code: "cases_unknown")
+    :too_many_cases =>
+      error.conflict("That's more cases than this restock recorded.", code: "too_many_cases")
+  }
 }

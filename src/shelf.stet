@@ -11,19 +11,11 @@ pub data Product { name: ProductName, location: Location, capacity: Units, pack_
 // `restocked_at` before it, and the pack size at the time, which an earlier version didn't save.
 pub data Restock { staff_id: Text, added: Units, previous_at: Moment?, pack_size: PackSize? = none }
 
-// The units in this many of its cases, or in all of them. It's none if it isn't known to have had
-// that many.
-fn Restock.units_in(self, cases: SomeCases?) -> Units? {
-  named = cases else return @added
-  pack_size = try @pack_size
-  if named > @added / pack_size { return none }
-  named * pack_size
-}
-
 // `on_shelf` is the units that were counted, plus those that have been put out since. `at` is when
 // they were counted, which may be long before the count arrived. `undoable` is the latest restock,
 // unless it's been undone, a line has been finished since, or a version without undo saved it. It's
-// kept here so that it goes when a new count replaces its units.
+// kept here so that it goes when a new count replaces its units. Old data may have one that can't
+// be taken back, so ask `Shelf.restock_to_undo` about that.
 pub data Count {
   units: Units,
   on_shelf: Units,
@@ -62,12 +54,6 @@ pub fn Shelf.pick(self) -> Pick? {
 
   count = try @count
   picking.pick_for(count.on_shelf, @product.capacity, @product.pack_size)
-}
-
-// The restock that an undo would take back. An earlier version may have left one under a `no_stock`
-// mark, which shows that a line has been finished since.
-pub fn Shelf.undoable(self) -> Restock? {
-  if @no_stock { none } else { @count?.undoable }
 }
 
 // How many cases may be put out now. On a trip, that's no more than were taken.
@@ -144,15 +130,29 @@ pub fn Shelf.restock(edit self, cases: Cases, staff_id: Str, now: Moment) -> Boo
   true
 }
 
+// The restock that an undo would take back. An earlier version may have left one under a `no_stock`
+// mark, which shows that a line has been finished since.
+pub fn Shelf.restock_to_undo(self) -> Restock? {
+  if @no_stock { none } else { @count?.undoable }
+}
+
+pub type UndoRefusal = nothing_to_undo | cases_unknown | too_many_cases
+
 // Takes back this many cases of the latest restock, or all of them, and leaves nothing more to
-// undo. Returns false if there's no such restock, or it isn't known to have had that many.
-pub fn Shelf.undo(edit self, cases: SomeCases?) -> Bool {
-  count = @count else return false
-  restock = @undoable() else return false
-  units = restock.units_in(cases) else return false
+// undo. If it can't, it changes nothing and returns the reason.
+pub fn Shelf.undo(edit self, cases: SomeCases?) -> UndoRefusal? {
+  count = @count else return :nothing_to_undo
+  restock = @restock_to_undo() else return :nothing_to_undo
+  var units = restock.added
+  if cases is some(named) {
+    pack_size = restock.pack_size else return :cases_unknown
+    if named > restock.added / pack_size { return :too_many_cases }
+    units = named * pack_size
+  }
+
   @count = Count { ..count, on_shelf: count.on_shelf - units, undoable: none }
   if units == restock.added { @restocked_at = restock.previous_at }
-  true
+  none
 }
 
 // A report that's taken back leaves the same pick, and the same counts out of date, as if it had
@@ -168,7 +168,7 @@ pub proof fn undo_reverses_restock(
   claim if restocked_and_undone(was, cases, named, staff_id, now) is some(shelf) {
     shelf.count?.on_shelf == was.count?.on_shelf
       and shelf.pick() == was.pick()
-      and shelf.undoable() is none
+      and shelf.restock_to_undo() is none
       and every at: Moment { shelf.outdates(at) == was.outdates(at) }
   }
 }

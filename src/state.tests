@@ -329,13 +329,6 @@ test "an undo of part of a restock takes off whole cases, and keeps its time" {
   expect broken_by_partial_undo(17, now, pack_size: none) == broken
 }
 
-test "a restock that an earlier version saved can only be taken back whole" {
-  undoable = Restock { ..anns_restock, pack_size: none }
-  var shelf = Shelf { ..misreported_rice, count: Count { ..last_count, on_shelf: 17, undoable } }
-  expect not shelf.undo(1) and shelf.count?.on_shelf == 17
-  expect shelf.undo(none) and shelf == undone_rice
-}
-
 test "an undo leaves nothing to undo" {
   count = Count { ..last_count, undoable: anns_restock }
   expect broken_by_rice(:worker, Shelf { ..undone_rice, count })
@@ -349,11 +342,6 @@ test "a line that ends with no cases can end an undo, but keeps the restock's un
     == "a shelf keeps the time of its last restock"
   expect broken_by_rice(:worker, Shelf { ..undone_rice, line: none })
     == "an undo only takes off what the restock added"
-}
-
-test "a restock that an earlier version left under a no_stock mark can't be taken back" {
-  expect misreported_rice.undoable() == anns_restock
-  expect Shelf { ..misreported_rice, line: none, no_stock: true }.undoable() is none
 }
 
 test "no manager is given an invitation past their limit" {

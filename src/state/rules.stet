@@ -67,7 +67,7 @@ inline fn restock_rules(before: State, after: State, edit tx: Tx) {
     if kind is :restock {
       shelf.restocked_at == max(tx.now, was?.restocked_at else tx.now)
     } else if kind is :whole_undo {
-      shelf.restocked_at == was?.undoable()?.previous_at
+      shelf.restocked_at == was?.restock_to_undo()?.previous_at
     } else {
       shelf.restocked_at == was?.restocked_at
     }
@@ -207,7 +207,7 @@ inline fn all_undos(
 ) -> Bool {
   after.shelves.all_changes(before.shelves, (_, was, now) => {
     (earlier, shelf) = (was else return true, now else return true)
-    restock = earlier.undoable() else return true
+    restock = earlier.restock_to_undo() else return true
     kind_of_change(was, shelf, tx) is not :whole_undo | :partial_undo
       or rule(earlier, restock, shelf)
   })

@@ -20,7 +20,9 @@ fn kind_of_change(was: Shelf?, shelf: Shelf, tx: Tx) -> ShelfChange {
   if is_new_count(count, tx) { return :new_count }
 
   // An undo uses the latest restock up, and leaves none in its place.
-  if was?.count is some(earlier) and was?.undoable() is some(latest) and count.undoable is none {
+  if was?.count is some(earlier)
+      and was?.restock_to_undo() is some(latest)
+      and count.undoable is none {
     is_all_taken_back = count.on_shelf == earlier.on_shelf - latest.added
     return if is_all_taken_back { :whole_undo } else { :partial_undo }
   }
