@@ -18,6 +18,7 @@ import ./products
 import ./restocks
 import ./scanners
 import ./staff
+import ./startup
 import ./state { database, manager_role }
 import ./trips
 
@@ -61,8 +62,8 @@ pub fn main() {
   mail_sender = account_mail.sender_from_settings()
   _ = account_mail.relay_from_settings()  // Each core makes its own.
   with saved_state.Store = database.open(store_options) {
-    staff.add_manager_from_settings()
-    staff.update_old_invitations()
+    startup.add_manager_from_settings()
+    startup.update_old_invitations()
     cores.each(config.core_count(port), _ => {
       with mail.Transport = account_mail.relay_from_settings() {
         http.serve(

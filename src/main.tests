@@ -3,8 +3,7 @@ import tasks
 import server/access_test { Customer }
 import server/request_search
 import server/scenarios {
-  Reply, TestClient, anonymous, checkpoint, kill, move_clock, power_loss, start, start_command,
-  wait,
+  Reply, TestClient, anonymous, checkpoint, kill, move_clock, power_loss, start, wait,
 }
 import ./scenes {
   Store, add_scanner, finish_trip, hire, id_of, invitation_for, keyed, listed, now, open_store,
@@ -429,13 +428,4 @@ fn expect_logged(subject: Str, write: fn() -> Reply) {
   expect write().status() < 300
   wait(1s)
   expect since.was_logged(subject)
-}
-
-test "a new server won't start without a manager" with scenarios {
-  mail_settings: List<Text> = ["MAIL_FROM=restock@example.com", "SMTP=log"]
-  scenarios.run(main, autostart: false, settings: mail_settings, () => {
-    expect start_command("").wait_for_exit(5s) == 2
-    start(["MANAGER_EMAIL=boss@example.com", "MANAGER_PASSWORD=boss password"])
-    expect signed_in("boss").get("/staff").int_at("staff.size") == 1
-  })
 }

@@ -1,8 +1,8 @@
 // Steps for the tests that run the real server on a simulated network, disk and clock.
 import json
 import server/scenarios {
-  OpenStream, Reply, TestClient, anonymous, as_user, becomes_true, checkpoint, last_as_reply,
-  mail_relay_address,
+  OpenStream, Reply, TestClient, anonymous, as_user, becomes_true, checkpoint, kill, last_as_reply,
+  mail_relay_address, start,
 }
 import ./main
 
@@ -200,4 +200,17 @@ pub fn Shift.levels(self) -> List<Int> {
 pub fn level_and_pick(reply: Reply) -> (Int, Int) {
   expect reply.status() == 200
   (reply.int_at("count.on_shelf"), reply.int_at("pick.cases"))
+}
+
+pub fn restart_with_manager(name: Str) {
+  kill()
+  start(["MANAGER_EMAIL={name}@example.com", "MANAGER_PASSWORD={name} password"])
+}
+
+// Adds a second manager, who removes the first.
+pub fn replace_boss() -> TestClient {
+  restart_with_manager("heir")
+  heir = signed_in("heir")
+  expect heir.delete("/staff/{id_of("boss")}").status() == 204
+  heir
 }

@@ -1,21 +1,16 @@
 // The routes with which a manager adds and removes people.
 import error
 import json
-import settings
 import smtp
 import system
 import server/http { Created, Reply, Request, Response, Staff }
 import server/members
 import server/password_reset
-import server/rules
 import server/saved_state { Tx }
 import server/verbs { Verbs }
-import ./state { database, manager_role, max_invitations, State, unknown_sender }
+import ./state { batch_size, database, manager_role, max_invitations, State, unknown_sender }
 import ./trips
 import ./views
-
-// How many people one change works on. The store takes a change this small even when it's full.
-const batch_size = 100
 
 pub fn add_routes(edit router: http.Router<Text>) {
   // Only a manager sees or changes who works here.
@@ -28,29 +23,6 @@ pub fn add_routes(edit router: http.Router<Text>) {
   router.with(http.Options { time_limit: 5m }, group => {
     group.write("DELETE /staff/:id", remove)
   })
-}
-
-// Nobody signs up, so a server with no manager would be of no use to anyone.
-pub fn add_manager_from_settings() {
-  members.add_admin_from_env("MANAGER_EMAIL", "MANAGER_PASSWORD", database, role: manager_role)
-  if database.members().list(limit: 1).items.is_empty() {
-    fail settings.invalid("MANAGER_EMAIL", "set it and MANAGER_PASSWORD to add the first manager")
-  }
-}
-
-// Earlier versions kept an invitation's sender after it was accepted, and the first kept none.
-pub fn update_old_invitations() {
-  for batch in database.members().list().items.chunks(batch_size) {
-    database.change(rules.no_caller(), (state, _) => {
-      for member in batch {
-        if not member.invited {
-          state.invited_by.remove(member.id)
-        } else if not state.invited_by.has(member.id) {
-          state.invited_by.put(member.id, unknown_sender)
-        }
-      }
-    })
-  }
 }
 
 data StaffList is json.Json { staff: List<views.MemberView> }

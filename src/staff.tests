@@ -1,14 +1,17 @@
 import json
+import settings
 import tasks
+import server/rules
 import server/store
 import server/scenarios {
-  becomes_true, run_command, TestClient, anonymous, checkpoint, consistently, day, kill, power_loss,
+  becomes_true, run_command, TestClient, anonymous, checkpoint, consistently, day, power_loss,
   set_peer, start, wait,
 }
 import ./main
 import ./scenes {
-  is_conflict, keyed, server_settings, address_of, id_of, use_code, code_mailed_to, forget_password,
-  hire, open_store, send_count, invitation_for, signed_in, save_product, try_login, with_server,
+  is_conflict, keyed, replace_boss, restart_with_manager, server_settings, address_of, id_of,
+  use_code, code_mailed_to, forget_password, hire, open_store, send_count, invitation_for,
+  signed_in, save_product, try_login, with_server,
 }
 
 // Asks for a code for this person, and sees that none is sent.
@@ -124,66 +127,6 @@ test "removing someone who never accepted ends their invitation" with scenarios 
     expect listed.json_at("staff.1.is_invited") == "true"
     expect boss.delete("/staff/{listed.text_at("staff.1.id")}").status() == 204
     expect use_code(code, "ann password").status() == 403
-  })
-}
-
-fn restart_with_manager(name: Str) {
-  kill()
-  start(["MANAGER_EMAIL={name}@example.com", "MANAGER_PASSWORD={name} password"])
-}
-
-// Adds a second manager, who removes the first.
-fn replace_boss() -> TestClient {
-  restart_with_manager("heir")
-  heir = signed_in("heir")
-  expect heir.delete("/staff/{id_of("boss")}").status() == 204
-  heir
-}
-
-test "a removed manager stays out, though the server's settings still name them" with scenarios {
-  spelling = each("boss", "Boss")
-  with_server(() => {
-    boss = signed_in("boss")
-    heir = replace_boss()
-    restart_with_manager(spelling)
-    expect boss.get("/picks").status() == 401
-    expect try_login(spelling, "{spelling} password").status() == 401
-    expect heir.get("/staff").int_at("staff.size") == 1
-
-    // If they're hired again, it's as ordinary staff.
-    rehired = hire(heir, "boss")
-    restart_with_manager(spelling)
-    expect rehired.get("/picks").status() == 200 and rehired.get("/staff").status() == 403
-  })
-}
-
-test "the settings don't promote a member of staff, or undo a manager's reset" with scenarios {
-  with_server(() => {
-    ann = hire(signed_in("boss"), "ann")
-    expect use_code(forget_password("boss"), "a newer password").status() == 204
-    restart_with_manager("boss")
-    expect try_login("boss", "boss password").status() == 401
-    restart_with_manager("ann")
-    expect ann.get("/staff").status() == 403
-  })
-}
-
-test "someone is promoted by removing them first, and only then naming them" with scenarios {
-  is_named_too_soon = each(false, true)
-  with_server(() => {
-    boss = signed_in("boss")
-    _ = hire(boss, "ann")
-    if is_named_too_soon { restart_with_manager("ann") }
-    expect boss.get("/staff").json_at("staff.1.is_manager") == "false"
-    expect boss.delete("/staff/{id_of("ann")}").status() == 204
-
-    restart_with_manager("ann")
-    login = try_login("ann", "ann password")
-    if is_named_too_soon {
-      expect login.status() == 401
-    } else {
-      expect login.json_at("is_manager") == "true"
-    }
   })
 }
 

@@ -7,8 +7,11 @@ import ./shelf { Count, Product, Restock, Shelf }
 
 pub const manager_role = 1
 
-// The most unaccepted invitations that a manager may have. One change can end this many quickly.
+// The most unaccepted invitations that a manager may have, which bounds the work of removing them.
 pub const max_invitations = 1_000
+
+// How many people one change works on. The store takes a change this small even when it's full.
+pub const batch_size = 100
 
 // Stands for the sender of an invitation from before senders were recorded.
 pub const unknown_sender = ""
