@@ -7,8 +7,8 @@ limits src/main.stet
   may edit ($DATA or data)
   may connect to $SMTP
   nobody may use saved_state.Tx.skip_proof
-  only src/staff may use password_reset.invite, members.remove_account, members.allowed_by_app
-  only src/staff may use members.as_staff
+  only src/staff may use password_reset.invite, members.as_staff, src/removal.stet
+  only src/removal may use members.remove_account, members.allowed_by_app
   only src/startup may use members.add_admin_from_env
   only src/scanners may use server/api_keys
   nobody may use members.sign_up, members.sign_up_and_log_in, members.sign_up_by_name

@@ -37,6 +37,8 @@ fn ask_for_code(_: Anyone<NoLimit>, request: Request) -> Response {
 fn choose_password(_: Anyone<NoLimit>, request: Request) -> Response {
   (code, password) = (account.text_in(request, "code"), account.password_in(request))
   password_reset.finish(request, code, password, database, (draft, member) => {
+    // An invitation that's accepted stops counting toward its sender's limit, and their removal no
+    // longer takes this person with it.
     draft.state.invited_by.remove(member.id)
     http.empty(204)
   })

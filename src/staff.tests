@@ -2,6 +2,7 @@ import json
 import settings
 import tasks
 import server/rules
+import server/saved_state { Tx }
 import server/store
 import server/scenarios {
   becomes_true, run_command, TestClient, anonymous, checkpoint, consistently, day, power_loss,
