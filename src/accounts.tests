@@ -1,8 +1,8 @@
 import server/scenarios { anonymous, checkpoint, consistently, count_writes_containing, day, wait }
 import server/two_worlds
 import ./scenes {
-  address_of, use_code, forget_password, hire, invitation_for, open_store, put_out, send_count,
-  signed_in, try_login, with_server,
+  address_of, forget_password, hire, invitation_for, open_store, put_out, send_count, signed_in,
+  try_login, use_code, with_server,
 }
 
 test "a forgotten password is replaced once, which ends the old sessions" with scenarios {

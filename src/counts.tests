@@ -1,9 +1,9 @@
-import json
 import time
-import server/scenarios { Reply, TestClient, day, move_clock, power_loss, start, wait }
+import server/scenarios { Reply, day, move_clock, wait }
 import ./scenes {
   Store, add_scanner, hears_of_change, is_conflict, keyed, level_and_pick, listed, now, on_shift,
-  open_store, put_out, save_product, scanner_with, send_count, send_dated_count, undo, with_server,
+  open_store, put_out, restart, save_product, scanner_with, send_count, send_count_at,
+  send_dated_count, undo, with_server,
 }
 
 test "a count is answered with its pick, and replaces the one before" with scenarios {
@@ -78,9 +78,7 @@ test "only a scanner counts, and only until it's revoked" with scenarios {
 }
 
 fn is_refused_as_stale(reply: Reply) -> Bool {
-  reply.status() == 409
-    and reply.text_at("error") == "stale_count"
-    and reply.text_at("message").contains("count the shelf again")
+  is_conflict(reply, "stale_count") and reply.text_at("message").contains("count the shelf again")
 }
 
 test "a count from before a restock doesn't ask for those cases again" with scenarios {
@@ -98,8 +96,7 @@ test "a count from before a restock doesn't ask for those cases again" with scen
     expect shelf.int_at("count.units") == 5 and shelf.int_at("count.on_shelf") == 29
     expect listed(store.boss, "/picks") == ""
 
-    power_loss()
-    start([])
+    restart()
     expect is_refused_as_stale(send_dated_count(store.scanner, "beans", 6, late_at))
 
     recounted = send_count(store.scanner, "beans", 17)
@@ -108,20 +105,16 @@ test "a count from before a restock doesn't ask for those cases again" with scen
   })
 }
 
-fn send_count_at(scanner: TestClient, units: Int, at: Str) -> Reply {
-  scanner.post("/products/beans/counts", json.object().put("units", units).put("at", at).finish())
-}
-
 test "an older count doesn't replace a newer one, but one of the same time does" with scenarios {
   with_server(() => {
     store = open_store()
-    first = send_count_at(store.scanner, 20, "2026-01-05T10:00:00+01:00")
+    first = send_count_at(store.scanner, "beans", 20, "2026-01-05T10:00:00+01:00")
     expect first.text_at("count.at") == "2026-01-05T09:00:00.000Z"
     expect first.json_at("pick") == `{"cases":0,"room_left":10,"is_flagged":false}`
 
-    expect is_refused_as_stale(send_count_at(store.scanner, 40, "2026-01-05T08:59:59Z"))
+    expect is_refused_as_stale(send_count_at(store.scanner, "beans", 40, "2026-01-05T08:59:59Z"))
     expect listed(store.boss, "/flags") == ""
-    expect send_count_at(store.scanner, 2, "2026-01-05T09:00:00Z").json_at("pick")
+    expect send_count_at(store.scanner, "beans", 2, "2026-01-05T09:00:00Z").json_at("pick")
       == `{"cases":2,"room_left":4,"is_flagged":false}`
   })
 }
@@ -156,7 +149,7 @@ test "a new capacity, a refused report or another shelf's restock outdates nothi
 test "a retry of a dated count gets its first answer, even after a restock" with scenarios {
   with_server(() => {
     store = open_store()
-    (scanner, at) = (store.scanner.with_header("idempotency-key", "count-1"), now() - 1h)
+    (scanner, at) = (keyed(store.scanner, "count-1"), now() - 1h)
     first = send_dated_count(scanner, "beans", 5, at)
     _ = put_out(store.boss, "beans", 2)
     retried = send_dated_count(scanner, "beans", 5, at)
@@ -182,7 +175,7 @@ test "a count's time has to be a real one, with a zone" with scenarios {
   with_server(() => {
     store = open_store()
     for at in ["yesterday", "2026-01-05T09:00:00", "2026-01-05", "2026-02-30T09:00:00Z", ""] {
-      expect send_count_at(store.scanner, 5, at).status() == 400
+      expect send_count_at(store.scanner, "beans", 5, at).status() == 400
     }
 
     expect store.scanner.post("/products/beans/counts", `{"units":5,"at":17}`).status() == 400
@@ -196,9 +189,8 @@ test "a count of any age keeps its time through a restart" with scenarios {
   at = each("0000-01-01T00:00:00.000Z", "1969-12-31T23:59:59.999Z", "2026-01-05T09:00:00.000001Z")
   with_server(() => {
     store = open_store()
-    expect send_count_at(store.scanner, 5, at).status() == 200
-    power_loss()
-    start([])
+    expect send_count_at(store.scanner, "beans", 5, at).status() == 200
+    restart()
     expect store.boss.get("/products/beans").text_at("count.at") == at
   })
 }
@@ -299,10 +291,7 @@ test "however late counts arrive, a pick fits the real shelf" (rounds: [Round; 6
 
       match round.upset {
         :nothing => {}
-        :power_cut => {
-          power_loss()
-          start([])
-        }
+        :power_cut => restart()
         :product_saved => expect save_product(store.boss, "beans", 30, 12).status() == 200
         :mistake_undone => overstate(store, 0, undone: none)
       }

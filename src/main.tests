@@ -2,12 +2,10 @@
 import tasks
 import server/access_test { Customer }
 import server/request_search
-import server/scenarios {
-  Reply, TestClient, anonymous, checkpoint, kill, move_clock, power_loss, start, wait,
-}
+import server/scenarios { Reply, TestClient, anonymous, checkpoint, move_clock, wait }
 import ./scenes {
   Store, add_scanner, finish_trip, hire, id_of, invitation_for, keyed, listed, now, open_store,
-  put_out, save_product, scanner_with, send_count, send_dated_count, signed_in, start_trip,
+  put_out, restart, save_product, scanner_with, send_count, send_dated_count, signed_in, start_trip,
   try_login, undo, with_server,
 }
 
@@ -87,8 +85,7 @@ test "whatever fails, an acknowledged removal or revocation keeps them out" with
       )
     )
 
-    power_loss()
-    start([])
+    restart()
     if removed.end is :status(204) { expect ann.get("/picks").status() == 401 }
     if revoked.end is :status(204) { expect send_count(store.scanner, "beans", 5).status() == 401 }
   })
@@ -196,10 +193,7 @@ test "the lists follow a plain model of a shelf" (steps: [Step; 8]) with scenari
           capacity = new_capacity
           pack_size = new_pack_size
         }
-        :lose_power => {
-          power_loss()
-          start([])
-        }
+        :lose_power => restart()
       }
 
       var wanted = 0

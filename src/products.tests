@@ -1,6 +1,6 @@
 import server/scenarios { anonymous, kill, start }
 import ./scenes {
-  put_out, undo, hire, listed, on_shift, open_store, send_count, signed_in, save_product,
+  hire, listed, on_shift, open_store, put_out, save_product, send_count, signed_in, undo,
   with_server,
 }
 

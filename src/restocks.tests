@@ -1,7 +1,7 @@
 // Tests of reporting cases that were put out. Those of taking a report back are in undo.tests.
 import tasks
 import server/scenarios
-import ./scenes { hire, listed, open_store, put_out, save_product, send_count, with_server }
+import ./scenes { hire, keyed, listed, open_store, put_out, save_product, send_count, with_server }
 
 test "cases that are put out come off the pick, until the next count" with scenarios {
   with_server(() => {
@@ -51,7 +51,7 @@ test "of two people who report the same pick, one is refused" with scenarios {
 test "a count that's sent again after the restock doesn't bring the pick back" with scenarios {
   with_server(() => {
     store = open_store()
-    scanner = store.scanner.with_header("idempotency-key", "count-1")
+    scanner = keyed(store.scanner, "count-1")
     _ = send_count(scanner, "beans", 5)
     _ = put_out(store.boss, "beans", 2)
     expect send_count(scanner, "beans", 5).status() == 200

@@ -2,7 +2,7 @@
 import json
 import server/scenarios {
   OpenStream, Reply, TestClient, anonymous, as_user, becomes_true, checkpoint, kill, last_as_reply,
-  mail_relay_address, start,
+  mail_relay_address, power_loss, start,
 }
 import ./main
 
@@ -16,6 +16,17 @@ pub fn server_settings() -> List<Text> {
 }
 
 pub fn with_server(scene: fn()) { scenarios.run(main.main, settings: server_settings(), scene) }
+
+// Cuts the power, which loses whatever wasn't synced, and starts the server again.
+pub fn restart() {
+  power_loss()
+  start([])
+}
+
+pub fn restart_with_manager(name: Str) {
+  kill()
+  start(["MANAGER_EMAIL={name}@example.com", "MANAGER_PASSWORD={name} password"])
+}
 
 pub fn try_login(name: Str, password: Str) -> Reply {
   body = json.object().put("email", "{name}@example.com").put("password", password)
@@ -94,9 +105,13 @@ pub fn send_count(scanner: TestClient, sku: Str, units: Int) -> Reply {
   scanner.post("/products/{sku}/counts", json.object().put("units", units).finish())
 }
 
+// `at` is sent just as it's written, so it needn't be a real time.
+pub fn send_count_at(scanner: TestClient, sku: Str, units: Int, at: Str) -> Reply {
+  scanner.post("/products/{sku}/counts", json.object().put("units", units).put("at", at).finish())
+}
+
 pub fn send_dated_count(scanner: TestClient, sku: Str, units: Int, at: Moment) -> Reply {
-  body = json.object().put("units", units).put("at", "{at}")
-  scanner.post("/products/{sku}/counts", body.finish())
+  send_count_at(scanner, sku, units, "{at}")
 }
 
 // The time on the server's clock.
@@ -200,11 +215,6 @@ pub fn Shift.levels(self) -> List<Int> {
 pub fn level_and_pick(reply: Reply) -> (Int, Int) {
   expect reply.status() == 200
   (reply.int_at("count.on_shelf"), reply.int_at("pick.cases"))
-}
-
-pub fn restart_with_manager(name: Str) {
-  kill()
-  start(["MANAGER_EMAIL={name}@example.com", "MANAGER_PASSWORD={name} password"])
 }
 
 // Adds a second manager, who removes the first.

@@ -3,16 +3,16 @@ import settings
 import tasks
 import server/rules
 import server/saved_state { Tx }
-import server/store
 import server/scenarios {
-  becomes_true, run_command, TestClient, anonymous, checkpoint, consistently, day, power_loss,
+  TestClient, anonymous, becomes_true, checkpoint, consistently, day, power_loss, run_command,
   set_peer, start, wait,
 }
+import server/store
 import ./main
 import ./scenes {
-  is_conflict, keyed, replace_boss, restart_with_manager, server_settings, address_of, id_of,
-  use_code, code_mailed_to, forget_password, hire, open_store, send_count, invitation_for,
-  signed_in, save_product, try_login, with_server,
+  address_of, code_mailed_to, forget_password, hire, id_of, invitation_for, is_conflict, keyed,
+  open_store, replace_boss, restart, restart_with_manager, save_product, send_count,
+  server_settings, signed_in, try_login, use_code, with_server,
 }
 
 // Asks for a code for this person, and sees that none is sent.
@@ -183,10 +183,7 @@ test "a code lets someone in just while the manager who last invited them works 
           expect signed_in("owner").delete("/staff/{id_of(leaver.name)}").status() == 204
           _ = managers.swap_remove(leaver)
         }
-        :lose_power => {
-          power_loss()
-          start([])
-        }
+        :lose_power => restart()
       }
     }
 
@@ -278,8 +275,7 @@ test "whatever fails, no invitation outlasts its sender's removal" with scenario
     set_peer("smtp", :down)
     invite_many(mal, 101)
     removed = simulate(() => boss.delete("/staff/{mal_id}"))
-    power_loss()
-    start([])
+    restart()
 
     is_gone = mal.get("/picks").status() == 401
     if removed.end is :status(204) { expect is_gone }

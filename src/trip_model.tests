@@ -1,8 +1,8 @@
 // Compares the server with a plain model of trips and undo, which is written from their rules.
-import server/scenarios { Reply, TestClient, power_loss, start }
+import server/scenarios { Reply, TestClient }
 import ./scenes {
-  Store, hire, id_of, lines_in, listed, open_store, put_out, save_product, send_count, start_trip,
-  undo, with_server,
+  Store, hire, id_of, lines_in, listed, open_store, put_out, restart, save_product, send_count,
+  start_trip, undo, with_server,
 }
 
 type Item = beans | corn | peas | rice
@@ -226,8 +226,7 @@ fn Server.take_step(edit self, step: Step) -> Reply {
       removed
     }
     :lose_power => {
-      power_loss()
-      start([])
+      restart()
       @store.boss.get("/healthz")
     }
   }

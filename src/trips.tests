@@ -1,9 +1,9 @@
 import tasks
-import server/scenarios { day, move_clock, power_loss, start, wait }
+import server/scenarios { day, move_clock, wait }
 import ./scenes {
   Shift, finish_trip, first_picks, hears_of_change, id_of, is_conflict, keyed, level_and_pick,
-  lines_in, listed, now, on_shift, path_of, put_out, save_product, send_count, send_dated_count,
-  signed_in, start_trip,
+  lines_in, listed, now, on_shift, path_of, put_out, restart, save_product, send_count,
+  send_dated_count, signed_in, start_trip,
 }
 
 test "a trip takes empty shelves first, and nobody else can fetch its picks" with scenarios {
@@ -22,8 +22,7 @@ test "a trip takes empty shelves first, and nobody else can fetch its picks" wit
     expect is_conflict(start_trip(bob, 5), "nothing_to_pick")
     expect is_conflict(start_trip(ann, 5), "trip_open")
 
-    power_loss()
-    start([])
+    restart()
     expect bob.get(path_of(trip)).body == trip.body and listed(bob, "/picks") == ""
     expect bob.get("/trips/unknown").status() == 404
   })
@@ -199,8 +198,7 @@ test "a finish records every line once, however often it's sent" with scenarios 
   on_shift(shift => {
     trip = start_trip(keyed(shift.ann, "start"), 5)
     expect start_trip(keyed(shift.ann, "start"), 5).body == trip.body
-    power_loss()
-    start([])
+    restart()
 
     finished = finish_trip(keyed(shift.ann, "finish"), trip)
     expect finished.status() == 200 and finished.body == trip.body
@@ -319,8 +317,7 @@ test "trips pass over what the backroom didn't have, until it's counted again" w
 
     finished = finish_trip(ann, trip, ["rice"])
     expect finished.status() == 200 and lines_in(finished) == "beans:2/2 soup:3/3 rice:0/2"
-    power_loss()
-    start([])
+    restart()
     expect shift.levels() == [29, 21, 0] and shift.marked() == ["rice"]
     expect listed(bob, "/picks") == "rice:2"
     expect bob.get("/picks").json_at("items.0.no_stock") == "true"
@@ -371,8 +368,7 @@ test "whatever fails, a finish is saved whole or not at all, and never twice" wi
     trip = start_trip(shift.ann, 5)
     ann = keyed(shift.ann, "finish")
     finished = simulate(() => finish_trip(ann, trip, ["soup"]))
-    power_loss()
-    start([])
+    restart()
 
     if shift.bob.get(path_of(trip)).status() == 200 {
       expect finished.end is not :status(200)
@@ -391,8 +387,7 @@ test "whatever fails, a start takes all of its picks or none, and a retry finds 
   on_shift(shift => {
     ann = keyed(shift.ann, "start")
     started = simulate(() => start_trip(ann, 5))
-    power_loss()
-    start([])
+    restart()
 
     is_open = shift.bob.get("/trips").int_at("trips.size") == 1
     expect listed(shift.bob, "/picks") == if is_open { "" } else { first_picks }

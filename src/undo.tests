@@ -1,18 +1,13 @@
 // Tests of taking back a restock that was reported by mistake.
 import tasks
-import server/scenarios { Reply, day, move_clock, power_loss, start }
+import server/scenarios { Reply, day, move_clock }
 import ./scenes {
   finish_trip, first_picks, hears_of_change, hire, id_of, is_conflict, keyed, level_and_pick,
-  lines_in, listed, now, on_shift, path_of, put_out, save_product, send_count, send_dated_count,
-  signed_in, start_trip, undo,
+  lines_in, listed, now, on_shift, path_of, put_out, restart, save_product, send_count,
+  send_dated_count, signed_in, start_trip, undo,
 }
 
 fn has_nothing_to_undo(reply: Reply) -> Bool { is_conflict(reply, "nothing_to_undo") }
-
-fn restart() {
-  power_loss()
-  start([])
-}
 
 test "a restock is taken back once, by whoever reported it, across restarts" with scenarios {
   on_shift(shift => {
