@@ -5,34 +5,15 @@ import json { Json }
 import settings
 import tasks
 import web
+import ./support/built_server { password, start }
 
 const try_count = 100_000
-const password = "a long password"
+const dead_relay = "127.0.0.1:1"
 
 data Session is Json { id: Text, token: Text }
 data Person is Json { email: Text }
 data StaffList is Json { staff: List<Person> }
 data Refusal is Json { error: Text }
-
-// Starts the server with this person as a manager, and waits until it says that it's ready. The
-// mail relay is down.
-fn start(manager: Str) -> exec.Child {
-  program = settings.program("PROGRAM") else panic("PROGRAM isn't set")
-  options = exec.Start {
-    output: :pipe,
-    overrides: exec.any_environment(),
-    env: [
-      exec.Variable { name: "MANAGER_EMAIL", value: "{manager}@example.com" },
-      exec.Variable { name: "MANAGER_PASSWORD", value: password },
-      exec.Variable { name: "MAIL_FROM", value: "restock@example.com" },
-      exec.Variable { name: "SMTP", value: "127.0.0.1:1" },
-    ],
-  }
-
-  :started(server) = exec.start(program, options) else panic("the server didn't start")
-  if Exec.stream(server, :output)?.next() is none { panic("the server didn't start") }
-  server
-}
 
 fn guest() -> web.Client {
   web.Client { site: web.site(settings.url("URL") else panic("URL isn't set")) }
@@ -69,8 +50,8 @@ fn expect_mal_gone(boss: web.Client, mal: web.Client) {
 }
 
 fn main() {
-  _ = exec.stop(start("boss"), :term, 10s)
-  var server = start("mal")
+  _ = exec.stop(start("boss", dead_relay), :term, 10s)
+  var server = start("mal", dead_relay)
   (_, boss) = log_in("boss")
   (mal_id, mal) = log_in("mal")
 
@@ -87,7 +68,7 @@ fn main() {
   expect_mal_gone(boss, mal)
 
   _ = exec.stop(server, :kill, 0s)
-  server = start("mal")
+  server = start("mal", dead_relay)
   expect_mal_gone(boss, mal)
   if exec.stop(server, :term, 10s) is not :exited(0) { panic("the server didn't stop cleanly") }
 }

@@ -6,11 +6,11 @@ import json { Json }
 import settings
 import tasks
 import web
+import ./support/built_server { password, start }
 
 const product_count = 50_000
 const trolley_size = 200
 const undo_count = 2_000
-const password = "a long password"
 
 data Session is Json { token: Text }
 data Scanner is Json { key: Text }
@@ -25,25 +25,6 @@ fn pack_size_of(product: Int) -> Int { 1 + product % 12 }
 fn units_of(product: Int) -> Int { product % 41 }
 
 fn product_of(sku: Str) -> Int { sku.to_int() else panic("each SKU is a number") }
-
-// Starts the server, and waits until it says that it's ready.
-fn start() -> exec.Child {
-  program = settings.program("PROGRAM") else panic("PROGRAM isn't set")
-  options = exec.Start {
-    output: :pipe,
-    overrides: exec.any_environment(),
-    env: [
-      exec.Variable { name: "MANAGER_EMAIL", value: "boss@example.com" },
-      exec.Variable { name: "MANAGER_PASSWORD", value: password },
-      exec.Variable { name: "MAIL_FROM", value: "restock@example.com" },
-      exec.Variable { name: "SMTP", value: "log" },
-    ],
-  }
-
-  :started(server) = exec.start(program, options) else panic("the server didn't start")
-  if Exec.stream(server, :output)?.next() is none { panic("the server didn't start") }
-  server
-}
 
 fn save_and_count(boss: web.Client, scanner: web.Client, product: Int) {
   sku = product.zero_pad(64)
@@ -140,7 +121,7 @@ fn take_longest_trip(boss: web.Client, scanner: web.Client) {
 
 fn main() {
   url = settings.url("URL") else panic("URL isn't set")
-  var boss = web.Client { site: web.site(url) }, server = start()
+  var boss = web.Client { site: web.site(url) }, server = start("boss", relay: "log")
   login = json.object().put("email", "boss@example.com").put("password", password)
   boss.auth = web.bearer_from_secret(boss.post_json<Session>("/login", login.finish()).token, url)
   new_scanner = json.object().put("label", "aisles").put("password", password)
@@ -154,12 +135,12 @@ fn main() {
   )
 
   _ = exec.stop(server, :kill, 0s)
-  server = start()
+  server = start("boss", relay: "log")
   if read_picks(boss) != expected_picks() { panic("the pick list is wrong") }
   last_restocks = put_everything_out(boss)
 
   _ = exec.stop(server, :kill, 0s)
-  server = start()
+  server = start("boss", relay: "log")
   undo_and_report_again(boss, last_restocks.first_items(undo_count))
   take_longest_trip(boss, scanner)
   if exec.stop(server, :term, 10s) is not :exited(0) { panic("the server didn't stop cleanly") }
