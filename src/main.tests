@@ -1,11 +1,11 @@
-// Tests of the whole server: its crashes, who may use each route, and a plain model of a shelf.
+// Tests of the whole server: its crashes, who may use each route, and its log.
 import tasks
 import server/access_test { Customer }
 import server/request_search
-import server/scenarios { Reply, TestClient, anonymous, checkpoint, move_clock, wait }
+import server/scenarios { Reply, anonymous, checkpoint, wait }
 import ./scenes {
-  Store, add_scanner, finish_trip, hire, id_of, invitation_for, keyed, listed, now, open_store,
-  put_out, restart, save_product, scanner_with, send_count, send_dated_count, signed_in, start_trip,
+  add_scanner, finish_trip, hire, id_of, invitation_for, keyed, listed, now, open_store, put_out,
+  restart, save_product, scanner_with, send_count, send_dated_count, signed_in, start_trip,
   try_login, undo, with_server,
 }
 
@@ -111,188 +111,6 @@ test "a write that's on its way when its sender loses access isn't saved" with s
 
     expect restocked.status() == refusal and counted.status() == refusal
     expect listed(store.boss, "/picks") == "beans:2"
-  })
-}
-
-type Few = Int where 0 <= it <= 40
-type Pack = Int where 1 <= it <= 12
-type Load = Int where 1 <= it <= 4
-type Age = Int where -1 <= it <= 4  // in minutes, and negative if the scanner's clock is fast
-
-type Step =
-  | count(Few)
-  | dated_count(Few, Age)
-  | restock(Load)
-  | undo(Load?)
-  | resize(Few, Pack)
-  | lose_power
-
-data ModelRestock { level_before: Int, time_before: Moment, cases: Int, pack_size: Int }
-
-test "the lists follow a plain model of a shelf" (steps: [Step; 8]) with scenarios {
-  with_server(() => {
-    store = open_store()
-    var capacity = 30, pack_size = 12, level: Int? = none
-    var counted_at = Moment.epoch(), restocked_at = Moment.epoch()
-    var last_restock: ModelRestock? = none
-    for step in steps {
-      // Each step is taken half way through a minute of its own, and scanners give whole minutes.
-      // So two counts can tie, and how long a request takes doesn't matter.
-      minute = now().round_down(1m) + 1m
-      move_clock(minute + 30s - now())
-      match step {
-        :count(units) => {
-          expect send_count(store.scanner, "beans", units).status() == 200
-          level = units
-          counted_at = now()
-          last_restock = none
-        }
-        :dated_count(units, age) => {
-          at = minute - 1m * age
-          status = send_dated_count(store.scanner, "beans", units, at).status()
-          if at < counted_at or at < restocked_at {
-            expect status == 409
-          } else {
-            expect status == 200
-            level = units
-            counted_at = if age < 0 { now() } else { at }
-            last_restock = none
-          }
-        }
-        :restock(cases) => {
-          status = put_out(store.boss, "beans", cases).status()
-          if level is some(units) and units + cases * pack_size <= capacity {
-            expect status == 200
-            last_restock = ModelRestock {
-              level_before: units,
-              time_before: restocked_at,
-              cases,
-              pack_size,
-            }
-
-            level = units + cases * pack_size
-            restocked_at = now()
-          } else {
-            expect status == 409
-          }
-        }
-        :undo(cases) => {
-          status = undo(store.boss, "beans", cases).status()
-          if last_restock is some(restock) and (cases else restock.cases) <= restock.cases {
-            expect status == 200
-            staying = restock.cases - (cases else restock.cases)
-            level = restock.level_before + staying * restock.pack_size
-            if staying == 0 { restocked_at = restock.time_before }
-            last_restock = none
-          } else {
-            expect status == 409
-          }
-        }
-        :resize(new_capacity, new_pack_size) => {
-          expect save_product(store.boss, "beans", new_capacity, new_pack_size).status() == 200
-          capacity = new_capacity
-          pack_size = new_pack_size
-        }
-        :lose_power => restart()
-      }
-
-      var wanted = 0
-      while level is some(units) and units + (wanted + 1) * pack_size <= capacity { wanted += 1 }
-      is_over = level is some(units) and units > capacity
-      expect listed(store.boss, "/picks") == if wanted > 0 { "beans:{wanted}" } else { "" }
-      expect listed(store.boss, "/flags") == if is_over { "beans:0" } else { "" }
-    }
-  })
-}
-
-type Item = beans | corn | peas
-type Aisle = a | b
-type Errand = stock(Item, Aisle, Few, Pack) | count(Item, Few) | restock(Item, Load) | delist(Item)
-data ModelShelf { item: Item, aisle: Aisle, capacity: Int, pack_size: Int, level: Int? = none }
-
-// Returns the status that the server should answer with.
-fn run_on_model(errand: Errand, edit shelves: Map<Text, ModelShelf>) -> Int {
-  match errand {
-    :stock(item, aisle, capacity, pack_size) => {
-      status = if shelves.has(item.name) { 200 } else { 201 }
-      level = shelves.get(item.name)?.level
-      shelves[item.name] = ModelShelf { item, aisle, capacity, pack_size, level }
-      status
-    }
-    :count(item, units) => {
-      edit shelf = shelves.get(item.name) else return 404
-      shelf.level = units
-      200
-    }
-    :restock(item, cases) => {
-      edit shelf = shelves.get(item.name) else return 404
-      level = (shelf.level else return 409) + cases * shelf.pack_size
-      if level > shelf.capacity { return 409 }
-      shelf.level = level
-      200
-    }
-    :delist(item) => if shelves.swap_remove(item.name) is none { 404 } else { 204 }
-  }
-}
-
-fn run_on_server(errand: Errand, store: Store) -> Reply {
-  match errand {
-    :stock(item, aisle, capacity, pack_size) =>
-      save_product(store.boss, item.name, capacity, pack_size, aisle.name)
-    :count(item, units) => send_count(store.scanner, item.name, units)
-    :restock(item, cases) => put_out(store.boss, item.name, cases)
-    :delist(item) => store.boss.delete("/products/{item.name}")
-  }
-}
-
-// Each shelf's line on the pick list or the flags, in the order of a walk round the store.
-fn model_lists(shelves: Map<Text, ModelShelf>) -> (List<Text>, List<Text>) {
-  var picks = List<Text>(), flags = List<Text>()
-  for shelf in shelves.values().sorted_by(shelf => (shelf.aisle.name, shelf.item.name)) {
-    var room = shelf.capacity - (shelf.level else continue), cases = 0
-    while room >= shelf.pack_size {
-      room -= shelf.pack_size
-      cases += 1
-    }
-
-    place = "{shelf.aisle.name} {shelf.item.name}"
-    if room < 0 {
-      flags.push("{place} 0 0")
-    } else if cases > 0 {
-      picks.push("{place} {cases} {room}")
-    }
-  }
-
-  (picks, flags)
-}
-
-// Reads a whole list, two shelves to a page.
-fn lines_of(client: TestClient, path: Str) -> List<Text> {
-  var lines = List<Text>(), from = ""
-  loop {
-    page = client.get("{path}?limit=2&from={from}")
-    for i in 0..page.int_at("items.size") {
-      fields = ["location", "sku", "pick.cases", "pick.room_left"]
-      lines.push(fields.map(field => page.text_at("items.{i}.{field}")).join(" "))
-    }
-
-    if page.json_at("next") == "null" { return lines }
-    from = page.text_at("next")
-  }
-}
-
-test "the paged lists follow a plain model of several shelves" (errands: [Errand; 10])
-    with scenarios {
-  with_server(() => {
-    store = open_store()
-    expect store.boss.delete("/products/beans").status() == 204  // The model starts empty.
-    var shelves = Map<Text, ModelShelf>()
-    opening = Item.all.flat_map(item => [Errand.stock(item, :b, 30, 6), :count(item, 5)])
-    for errand in opening + errands[..] {
-      expect run_on_server(errand, store).status() == run_on_model(errand, edit shelves)
-      expect (lines_of(store.boss, "/picks"), lines_of(store.boss, "/flags"))
-        == model_lists(shelves)
-    }
   })
 }
 

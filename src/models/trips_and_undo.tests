@@ -1,6 +1,8 @@
-// Compares the server with a plain model of trips and undo, which is written from their rules.
+// Compares the server with a plain model of trips and undo, which is written from their rules. It's
+// the only model with several people, so it's the one that says who may restock, finish or undo,
+// and with which code each refusal comes.
 import server/scenarios { Reply, TestClient }
-import ./scenes {
+import ../scenes {
   Store, hire, id_of, lines_in, listed, open_store, put_out, restart, save_product, send_count,
   start_trip, undo, with_server,
 }
