@@ -9,6 +9,8 @@ import ./scenes {
 
 fn has_nothing_to_undo(reply: Reply) -> Bool { is_conflict(reply, "nothing_to_undo") }
 
+// ## Who may undo what
+
 test "a restock is taken back once, by whoever reported it, across restarts" with scenarios {
   on_shift(shift => {
     (ann, bob) = (shift.ann, shift.bob)
@@ -40,83 +42,16 @@ test "a manager takes back anyone's restock, but only the latest" with scenarios
   })
 }
 
-test "one line of a finished trip is taken back, and the trip stays ended" with scenarios {
-  on_shift(shift => {
-    ann = shift.ann
-    _ = finish_trip(ann, start_trip(ann, 7), ["rice"])
-    expect undo(shift.bob, "soup").status() == 403
-    soup = undo(ann, "soup")
-    expect level_and_pick(soup) == (3, 3) and soup.json_at("trip_id") == "null"
-    expect shift.levels() == [29, 3, 0] and ann.get("/trips").body == `{"trips":[]}`
-
-    expect has_nothing_to_undo(undo(ann, "rice"))
-    expect ann.get("/products/rice").json_at("no_stock") == "true"
-  })
-}
-
-test "an undo takes off the units that were added, whatever the pack size is now" with scenarios {
-  on_shift(shift => {
-    _ = put_out(shift.ann, "beans", 1)
-    expect save_product(shift.boss, "beans", 30, 6, "A01").status() == 200
-    expect level_and_pick(undo(shift.ann, "beans")) == (5, 4)
-  })
-}
-
-test "a shelf stays on someone else's trip through an undo" with scenarios {
-  on_shift(shift => {
-    _ = put_out(shift.ann, "soup", 1)
-    trip = start_trip(shift.bob, 7, "A")
-    expect lines_in(trip) == "beans:2/2 soup:2/2"
-    soup = undo(shift.ann, "soup")
-    expect level_and_pick(soup) == (3, 3) and soup.text_at("trip_id") == trip.text_at("id")
-    expect shift.bob.get(path_of(trip)).body == trip.body
-
-    expect finish_trip(shift.bob, trip).status() == 200
-    expect shift.levels() == [29, 15, 0] and listed(shift.bob, "/picks") == "soup:1 rice:2"
-  })
-}
-
-test "a report that's been taken back makes no count out of date" with scenarios {
-  on_shift(shift => {
-    _ = put_out(shift.ann, "beans", 2)
-    _ = undo(shift.ann, "beans")
-    expect is_conflict(send_dated_count(shift.scanner, "beans", 6, now() - 2h), "stale_count")
-    expect level_and_pick(send_dated_count(shift.scanner, "beans", 6, now() - 30m)) == (6, 2)
-  })
-}
-
-test "a retry of an undo gets its first answer, and leaves a newer restock alone" with scenarios {
-  on_shift(shift => {
-    ann = shift.ann
-    _ = put_out(ann, "beans", 2)
-    first = undo(keyed(ann, "undo"), "beans")
-    expect level_and_pick(first) == (5, 2)
-    _ = put_out(ann, "beans", 1)
-    retried = undo(keyed(ann, "undo"), "beans")
-    expect retried.status() == 200 and retried.body == first.body and shift.levels() == [17, 3, 0]
-    expect level_and_pick(undo(ann, "beans")) == (5, 2)
-  })
-}
-
-test "a retry of an undo of some cases gets its first answer, and its key can't name others"
+test "a restock outlasts its recorder's session, but isn't theirs once they've left"
     with scenarios {
   on_shift(shift => {
-    ann = keyed(shift.ann, "undo")
-    _ = put_out(shift.ann, "soup", 3)
-    first = undo(ann, "soup", 1)
-    expect level_and_pick(first) == (15, 1)
-    _ = put_out(shift.ann, "soup", 1)
-    retried = undo(ann, "soup", 1)
-    expect retried.status() == 200 and retried.body == first.body
-    expect is_conflict(undo(ann, "soup", 2), "key_reused") and shift.levels() == [5, 21, 0]
-  })
-}
+    for sku in ["beans", "soup"] { _ = put_out(shift.ann, sku, 1) }
+    move_clock(day * 400)
+    (boss, ann) = (signed_in("boss"), signed_in("ann"))
+    expect level_and_pick(undo(ann, "beans")) == (5, 2)
 
-test "a refused undo isn't remembered, so its retry can take back a later restock" with scenarios {
-  on_shift(shift => {
-    boss = keyed(shift.boss, "undo")
-    expect has_nothing_to_undo(undo(boss, "soup"))
-    expect put_out(shift.bob, "soup", 3).status() == 200
+    expect boss.delete("/staff/{id_of("ann")}").status() == 204
+    expect undo(ann, "soup").status() == 401 and undo(hire(boss, "ann"), "soup").status() == 403
     expect level_and_pick(undo(boss, "soup")) == (3, 3)
   })
 }
@@ -145,6 +80,15 @@ test "a restock can't be taken back once the shelf has been counted again" with 
   })
 }
 
+test "a restock can't be taken back in part once the shelf has been counted again" with scenarios {
+  on_shift(shift => {
+    _ = put_out(shift.ann, "soup", 3)
+    _ = send_count(shift.scanner, "soup", 20)
+    for cases in [none, some(1)] { expect has_nothing_to_undo(undo(shift.ann, "soup", cases)) }
+    expect shift.levels() == [5, 20, 0]
+  })
+}
+
 test "a refused undo changes nothing, and screens don't hear of it" with scenarios {
   on_shift(shift => {
     _ = put_out(shift.ann, "beans", 2)
@@ -154,6 +98,117 @@ test "a refused undo changes nothing, and screens don't hear of it" with scenari
     expect undo(shift.scanner, "beans").status() == 401
     expect screen.read_for(2s).is_empty() and shift.bob.get("/products").body == shelves
     expect level_and_pick(undo(shift.ann, "beans")) == (5, 2)
+  })
+}
+
+test "an undo whose body makes no sense takes nothing back" with scenarios {
+  on_shift(shift => {
+    _ = put_out(shift.ann, "soup", 3)
+    for body in [
+      `{"cases":0}`,
+      `{"cases":-1}`,
+      `{"case":1}`,
+      `{"cases":1,"why":"x"}`,
+      `{"cases":1.5}`,
+      `{"cases":"1"}`,
+      `{"cases":1,"cases":null}`,
+      `{"cases":1`,
+      `1`,
+      `[]`,
+      `null`,
+      ` `,
+    ] {
+      expect shift.ann.post("/products/soup/undo", body).status() == 400
+    }
+
+    expect shift.ann.post("/products/soup/undo", "cases=1", :form).status() == 400
+    expect shift.ann.post("/products/soup/undo", "one", :text).status() == 400
+    expect shift.levels() == [5, 21, 0]
+  })
+}
+
+// ## How much comes off
+
+test "an undo takes off the units that were added, whatever the pack size is now" with scenarios {
+  on_shift(shift => {
+    _ = put_out(shift.ann, "beans", 1)
+    expect save_product(shift.boss, "beans", 30, 6, "A01").status() == 200
+    expect level_and_pick(undo(shift.ann, "beans")) == (5, 4)
+  })
+}
+
+test "an undo of some cases takes back just those, at the pack size they were recorded at"
+    with scenarios {
+  on_shift(shift => {
+    ann = shift.ann
+    _ = put_out(ann, "soup", 3)
+    _ = save_product(shift.boss, "soup", 24, 4, "A02")
+    for cases in [4, Int.max_value()] {
+      expect is_conflict(undo(ann, "soup", cases), "too_many_cases")
+    }
+
+    expect undo(shift.bob, "soup", 1).status() == 403 and undo(shift.bob, "soup", 4).status() == 403
+    expect shift.levels() == [5, 21, 0]
+
+    restart()
+    expect level_and_pick(undo(ann, "soup", 1)) == (15, 2)
+    restart()
+    expect has_nothing_to_undo(undo(ann, "soup")) and has_nothing_to_undo(undo(ann, "soup", 1))
+    expect is_conflict(send_dated_count(shift.scanner, "soup", 3, now() - 30m), "stale_count")
+  })
+}
+
+test "an undo that names all of the cases, or no number, is a whole undo" with scenarios {
+  body = each(`{"cases":2}`, "", `{}`, `{"cases":null}`)
+  on_shift(shift => {
+    _ = put_out(shift.ann, "beans", 2)
+    expect level_and_pick(shift.ann.post("/products/beans/undo", body)) == (5, 2)
+    expect level_and_pick(send_dated_count(shift.scanner, "beans", 6, now() - 30m)) == (6, 2)
+    _ = put_out(shift.ann, "beans", 2)
+    expect level_and_pick(shift.ann.post("/products/beans/undo", body)) == (6, 2)
+  })
+}
+
+test "the largest restock can be taken back" with scenarios {
+  on_shift(shift => {
+    most = Int.max_value()
+    _ = save_product(shift.boss, "rice", most, 1)
+    expect level_and_pick(put_out(shift.ann, "rice", most)) == (most, 0)
+    restart()
+    expect level_and_pick(undo(shift.ann, "rice")) == (0, most)
+    _ = put_out(shift.ann, "rice", most)
+    expect level_and_pick(undo(shift.ann, "rice", most - 1)) == (1, most - 1)
+  })
+}
+
+test "an undo clears a flag only if what's left fits" with scenarios {
+  (capacity, flags) = each((5, ""), (4, "beans:0"))
+  on_shift(shift => {
+    _ = put_out(shift.ann, "beans", 2)
+    _ = save_product(shift.boss, "beans", capacity, 12)
+    expect level_and_pick(undo(shift.ann, "beans")) == (5, 0)
+    expect listed(shift.ann, "/flags") == flags
+  })
+}
+
+test "an undo of some cases clears a flag if the rest fit" with scenarios {
+  on_shift(shift => {
+    _ = put_out(shift.ann, "soup", 3)
+    _ = save_product(shift.boss, "soup", 15, 6, "A02")
+    expect listed(shift.ann, "/flags") == "soup:0"
+    expect level_and_pick(undo(shift.ann, "soup", 1)) == (15, 0)
+    expect listed(shift.ann, "/flags") == ""
+  })
+}
+
+// ## Late counts
+
+test "a report that's been taken back makes no count out of date" with scenarios {
+  on_shift(shift => {
+    _ = put_out(shift.ann, "beans", 2)
+    _ = undo(shift.ann, "beans")
+    expect is_conflict(send_dated_count(shift.scanner, "beans", 6, now() - 2h), "stale_count")
+    expect level_and_pick(send_dated_count(shift.scanner, "beans", 6, now() - 30m)) == (6, 2)
   })
 }
 
@@ -182,6 +237,67 @@ test "a count that a mistaken report kept out can be sent again" with scenarios 
     expect is_conflict(send_dated_count(scanner, "beans", 6, at), "stale_count")
     expect level_and_pick(undo(shift.ann, "beans")) == (5, 2)
     expect level_and_pick(send_dated_count(scanner, "beans", 6, at)) == (6, 2)
+  })
+}
+
+// ## Trips
+
+test "one line of a finished trip is taken back, and the trip stays ended" with scenarios {
+  on_shift(shift => {
+    ann = shift.ann
+    _ = finish_trip(ann, start_trip(ann, 7), ["rice"])
+    expect undo(shift.bob, "soup").status() == 403
+    soup = undo(ann, "soup")
+    expect level_and_pick(soup) == (3, 3) and soup.json_at("trip_id") == "null"
+    expect shift.levels() == [29, 3, 0] and ann.get("/trips").body == `{"trips":[]}`
+
+    expect has_nothing_to_undo(undo(ann, "rice"))
+    expect ann.get("/products/rice").json_at("no_stock") == "true"
+  })
+}
+
+test "a shelf stays on someone else's trip through an undo" with scenarios {
+  on_shift(shift => {
+    _ = put_out(shift.ann, "soup", 1)
+    trip = start_trip(shift.bob, 7, "A")
+    expect lines_in(trip) == "beans:2/2 soup:2/2"
+    soup = undo(shift.ann, "soup")
+    expect level_and_pick(soup) == (3, 3) and soup.text_at("trip_id") == trip.text_at("id")
+    expect shift.bob.get(path_of(trip)).body == trip.body
+
+    expect finish_trip(shift.bob, trip).status() == 200
+    expect shift.levels() == [29, 15, 0] and listed(shift.bob, "/picks") == "soup:1 rice:2"
+  })
+}
+
+test "a partly right report is put right while someone else has the shelf" with scenarios {
+  on_shift(shift => {
+    _ = put_out(shift.ann, "soup", 2)
+    trip = start_trip(shift.bob, 7)
+    expect lines_in(trip) == "beans:2/2 soup:1/1 rice:2/2"
+    soup = undo(shift.ann, "soup", 1)
+    expect level_and_pick(soup) == (9, 2) and soup.text_at("trip_id") == trip.text_at("id")
+    expect shift.bob.get(path_of(trip)).body == trip.body
+    expect is_conflict(put_out(shift.ann, "soup", 1), "on_trip")
+
+    expect finish_trip(shift.bob, trip).status() == 200
+    expect level_and_pick(shift.bob.get("/products/soup")) == (15, 1)
+  })
+}
+
+test "an undo doesn't bring back a trip's line, or a no_stock mark" with scenarios {
+  on_shift(shift => {
+    ann = shift.ann
+    _ = finish_trip(ann, start_trip(ann, 7, "B"), ["rice"])
+    trip = start_trip(ann, 7)
+    for sku in ["beans", "rice"] {
+      _ = put_out(ann, sku, 2)
+      undone = undo(ann, sku)
+      expect undone.json_at("trip_id") == "null" and undone.json_at("no_stock") == "false"
+    }
+
+    expect lines_in(ann.get(path_of(trip))) == "soup:3/3"
+    expect lines_in(start_trip(shift.bob, 7)) == "beans:2/2 rice:2/2"
   })
 }
 
@@ -235,64 +351,40 @@ test "anyone's line with no cases ends the chance to undo an earlier restock" wi
   })
 }
 
-test "an undo doesn't bring back a trip's line, or a no_stock mark" with scenarios {
+// ## Retries
+
+test "a retry of an undo gets its first answer, and leaves a newer restock alone" with scenarios {
   on_shift(shift => {
     ann = shift.ann
-    _ = finish_trip(ann, start_trip(ann, 7, "B"), ["rice"])
-    trip = start_trip(ann, 7)
-    for sku in ["beans", "rice"] {
-      _ = put_out(ann, sku, 2)
-      undone = undo(ann, sku)
-      expect undone.json_at("trip_id") == "null" and undone.json_at("no_stock") == "false"
-    }
-
-    expect lines_in(ann.get(path_of(trip))) == "soup:3/3"
-    expect lines_in(start_trip(shift.bob, 7)) == "beans:2/2 rice:2/2"
+    _ = put_out(ann, "beans", 2)
+    first = undo(keyed(ann, "undo"), "beans")
+    expect level_and_pick(first) == (5, 2)
+    _ = put_out(ann, "beans", 1)
+    retried = undo(keyed(ann, "undo"), "beans")
+    expect retried.status() == 200 and retried.body == first.body and shift.levels() == [17, 3, 0]
+    expect level_and_pick(undo(ann, "beans")) == (5, 2)
   })
 }
 
-test "an undo clears a flag only if what's left fits" with scenarios {
-  (capacity, flags) = each((5, ""), (4, "beans:0"))
-  on_shift(shift => {
-    _ = put_out(shift.ann, "beans", 2)
-    _ = save_product(shift.boss, "beans", capacity, 12)
-    expect level_and_pick(undo(shift.ann, "beans")) == (5, 0)
-    expect listed(shift.ann, "/flags") == flags
-  })
-}
-
-test "an undo of some cases clears a flag if the rest fit" with scenarios {
-  on_shift(shift => {
-    _ = put_out(shift.ann, "soup", 3)
-    _ = save_product(shift.boss, "soup", 15, 6, "A02")
-    expect listed(shift.ann, "/flags") == "soup:0"
-    expect level_and_pick(undo(shift.ann, "soup", 1)) == (15, 0)
-    expect listed(shift.ann, "/flags") == ""
-  })
-}
-
-test "the largest restock can be taken back" with scenarios {
-  on_shift(shift => {
-    most = Int.max_value()
-    _ = save_product(shift.boss, "rice", most, 1)
-    expect level_and_pick(put_out(shift.ann, "rice", most)) == (most, 0)
-    restart()
-    expect level_and_pick(undo(shift.ann, "rice")) == (0, most)
-    _ = put_out(shift.ann, "rice", most)
-    expect level_and_pick(undo(shift.ann, "rice", most - 1)) == (1, most - 1)
-  })
-}
-
-test "a restock outlasts its recorder's session, but isn't theirs once they've left"
+test "a retry of an undo of some cases gets its first answer, and its key can't name others"
     with scenarios {
   on_shift(shift => {
-    for sku in ["beans", "soup"] { _ = put_out(shift.ann, sku, 1) }
-    move_clock(day * 400)
-    (boss, ann) = (signed_in("boss"), signed_in("ann"))
-    expect level_and_pick(undo(ann, "beans")) == (5, 2)
+    ann = keyed(shift.ann, "undo")
+    _ = put_out(shift.ann, "soup", 3)
+    first = undo(ann, "soup", 1)
+    expect level_and_pick(first) == (15, 1)
+    _ = put_out(shift.ann, "soup", 1)
+    retried = undo(ann, "soup", 1)
+    expect retried.status() == 200 and retried.body == first.body
+    expect is_conflict(undo(ann, "soup", 2), "key_reused") and shift.levels() == [5, 21, 0]
+  })
+}
 
-    expect boss.delete("/staff/{id_of("ann")}").status() == 204
-    expect undo(ann, "soup").status() == 401 and undo(hire(boss, "ann"), "soup").status() == 403
+test "a refused undo isn't remembered, so its retry can take back a later restock" with scenarios {
+  on_shift(shift => {
+    boss = keyed(shift.boss, "undo")
+    expect has_nothing_to_undo(undo(boss, "soup"))
+    expect put_out(shift.bob, "soup", 3).status() == 200
     expect level_and_pick(undo(boss, "soup")) == (3, 3)
   })
 }
@@ -306,6 +398,8 @@ test "a retry of a report that's been taken back isn't recorded again" with scen
   })
 }
 
+// ## Crashes and races
+
 test "whatever fails, an acknowledged undo is kept, and a retry isn't done twice" with scenarios {
   on_shift(shift => {
     for _ in 0..2 { _ = put_out(shift.ann, "soup", 1) }
@@ -315,6 +409,17 @@ test "whatever fails, an acknowledged undo is kept, and a retry isn't done twice
 
     if undone.end is :status(200) { expect shift.levels() == [5, 9, 0] }
     expect level_and_pick(undo(ann, "soup")) == (9, 2) and shift.levels() == [5, 9, 0]
+  })
+}
+
+test "of two undos that race, just one takes a restock back" with scenarios {
+  on_shift(shift => {
+    for _ in 0..2 { _ = put_out(shift.ann, "soup", 1) }
+    people = [shift.ann, shift.boss]
+    replies = simulate(only: [], () => tasks.map_index(2, i => undo(people[i], "soup")))
+    expect replies.count(reply => reply.status() == 200) == 1
+    expect replies.count(reply => has_nothing_to_undo(reply)) == 1
+    expect shift.levels() == [5, 9, 0]
   })
 }
 
@@ -330,17 +435,6 @@ test "whatever fails, undos of one case that race take back just one" with scena
     if acknowledged == 1 { expect shift.levels() == [5, 15, 0] }
     _ = undo(shift.ann, "soup", 1)
     expect shift.levels() == [5, 15, 0]
-  })
-}
-
-test "of two undos that race, just one takes a restock back" with scenarios {
-  on_shift(shift => {
-    for _ in 0..2 { _ = put_out(shift.ann, "soup", 1) }
-    people = [shift.ann, shift.boss]
-    replies = simulate(only: [], () => tasks.map_index(2, i => undo(people[i], "soup")))
-    expect replies.count(reply => reply.status() == 200) == 1
-    expect replies.count(reply => has_nothing_to_undo(reply)) == 1
-    expect shift.levels() == [5, 9, 0]
   })
 }
 
@@ -367,87 +461,5 @@ test "an undo that races a count never takes from what was counted" with scenari
 
     expect undone.status() == 200 or has_nothing_to_undo(undone)
     expect shift.levels() == [28, 3, 0]
-  })
-}
-
-test "an undo of some cases takes back just those, at the pack size they were recorded at"
-    with scenarios {
-  on_shift(shift => {
-    ann = shift.ann
-    _ = put_out(ann, "soup", 3)
-    _ = save_product(shift.boss, "soup", 24, 4, "A02")
-    for cases in [4, Int.max_value()] {
-      expect is_conflict(undo(ann, "soup", cases), "too_many_cases")
-    }
-
-    expect undo(shift.bob, "soup", 1).status() == 403 and undo(shift.bob, "soup", 4).status() == 403
-    expect shift.levels() == [5, 21, 0]
-
-    restart()
-    expect level_and_pick(undo(ann, "soup", 1)) == (15, 2)
-    restart()
-    expect has_nothing_to_undo(undo(ann, "soup")) and has_nothing_to_undo(undo(ann, "soup", 1))
-    expect is_conflict(send_dated_count(shift.scanner, "soup", 3, now() - 30m), "stale_count")
-  })
-}
-
-test "an undo whose body makes no sense takes nothing back" with scenarios {
-  on_shift(shift => {
-    _ = put_out(shift.ann, "soup", 3)
-    for body in [
-      `{"cases":0}`,
-      `{"cases":-1}`,
-      `{"case":1}`,
-      `{"cases":1,"why":"x"}`,
-      `{"cases":1.5}`,
-      `{"cases":"1"}`,
-      `{"cases":1,"cases":null}`,
-      `{"cases":1`,
-      `1`,
-      `[]`,
-      `null`,
-      ` `,
-    ] {
-      expect shift.ann.post("/products/soup/undo", body).status() == 400
-    }
-
-    expect shift.ann.post("/products/soup/undo", "cases=1", :form).status() == 400
-    expect shift.ann.post("/products/soup/undo", "one", :text).status() == 400
-    expect shift.levels() == [5, 21, 0]
-  })
-}
-
-test "an undo that names all of the cases, or no number, is a whole undo" with scenarios {
-  body = each(`{"cases":2}`, "", `{}`, `{"cases":null}`)
-  on_shift(shift => {
-    _ = put_out(shift.ann, "beans", 2)
-    expect level_and_pick(shift.ann.post("/products/beans/undo", body)) == (5, 2)
-    expect level_and_pick(send_dated_count(shift.scanner, "beans", 6, now() - 30m)) == (6, 2)
-    _ = put_out(shift.ann, "beans", 2)
-    expect level_and_pick(shift.ann.post("/products/beans/undo", body)) == (6, 2)
-  })
-}
-
-test "a restock can't be taken back in part once the shelf has been counted again" with scenarios {
-  on_shift(shift => {
-    _ = put_out(shift.ann, "soup", 3)
-    _ = send_count(shift.scanner, "soup", 20)
-    for cases in [none, some(1)] { expect has_nothing_to_undo(undo(shift.ann, "soup", cases)) }
-    expect shift.levels() == [5, 20, 0]
-  })
-}
-
-test "a partly right report is put right while someone else has the shelf" with scenarios {
-  on_shift(shift => {
-    _ = put_out(shift.ann, "soup", 2)
-    trip = start_trip(shift.bob, 7)
-    expect lines_in(trip) == "beans:2/2 soup:1/1 rice:2/2"
-    soup = undo(shift.ann, "soup", 1)
-    expect level_and_pick(soup) == (9, 2) and soup.text_at("trip_id") == trip.text_at("id")
-    expect shift.bob.get(path_of(trip)).body == trip.body
-    expect is_conflict(put_out(shift.ann, "soup", 1), "on_trip")
-
-    expect finish_trip(shift.bob, trip).status() == 200
-    expect level_and_pick(shift.bob.get("/products/soup")) == (15, 1)
   })
 }
