@@ -1,8 +1,8 @@
 // Steps for the tests that run the real server on a simulated network, disk and clock.
 import json
 import server/scenarios {
-  OpenStream, Reply, TestClient, anonymous, as_user, becomes_true, checkpoint, kill, last_as_reply,
-  mail_relay_address, power_loss, start,
+  OpenStream, Reply, TestClient, anonymous, as_user, becomes_true, checkpoint, consistently, kill,
+  last_as_reply, mail_relay_address, power_loss, start,
 }
 import ./main
 
@@ -223,4 +223,21 @@ pub fn replace_boss() -> TestClient {
   heir = signed_in("heir")
   expect heir.delete("/staff/{id_of("boss")}").status() == 204
   heir
+}
+
+// Asks for a code for this person, and sees that none is sent.
+pub fn expect_no_mail_for(name: Str) {
+  since = checkpoint()
+  expect anonymous().post("/forgot", address_of(name)).status() == 202
+  expect consistently(20s, () => since.outgoing_calls("MAIL").is_empty())
+}
+
+pub fn invite_many(manager: TestClient, count: Int) {
+  for i in 0..count {
+    expect manager.post("/staff", address_of("n{i}")).status() == 201
+  }
+}
+
+pub fn is_over_limit(manager: TestClient, name: Str) -> Bool {
+  is_conflict(manager.post("/staff", address_of(name)), "too_many_invitations")
 }
