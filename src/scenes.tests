@@ -6,6 +6,8 @@ import server/scenarios {
 }
 import ./main
 
+// ## The server
+
 pub fn server_settings() -> List<Text> {
   [
     "MANAGER_EMAIL=boss@example.com",
@@ -28,6 +30,21 @@ pub fn restart_with_manager(name: Str) {
   start(["MANAGER_EMAIL={name}@example.com", "MANAGER_PASSWORD={name} password"])
 }
 
+// The time on the server's clock.
+pub fn now() -> Moment { Moment.from_ms(checkpoint().at) }
+
+// ## Any request
+
+pub fn keyed(client: TestClient, key: Str) -> TestClient {
+  client.with_header("idempotency-key", key)
+}
+
+pub fn is_conflict(reply: Reply, code: Str) -> Bool {
+  reply.status() == 409 and reply.text_at("error") == code
+}
+
+// ## Staff and scanners
+
 pub fn try_login(name: Str, password: Str) -> Reply {
   body = json.object().put("email", "{name}@example.com").put("password", password)
   anonymous().post("/login", body.finish())
@@ -35,10 +52,6 @@ pub fn try_login(name: Str, password: Str) -> Reply {
 
 pub fn signed_in(name: Str) -> TestClient {
   as_user(name).with_login(try_login(name, "{name} password"))
-}
-
-pub fn keyed(client: TestClient, key: Str) -> TestClient {
-  client.with_header("idempotency-key", key)
 }
 
 pub fn id_of(name: Str) -> Text { try_login(name, "{name} password").text_at("id") }
@@ -52,6 +65,13 @@ pub fn code_mailed_to(name: Str, step: fn()) -> Text {
   expect becomes_true(20s, () => not since.outgoing_calls("MAIL {name}@example.com").is_empty())
   mail = last_as_reply(since.outgoing_calls("MAIL {name}@example.com")).body
   (mail.cut_text("Code:").1 else panic("the mail has no code")).trim()
+}
+
+// Asks for a code for this person, and sees that none is sent.
+pub fn expect_no_mail_for(name: Str) {
+  since = checkpoint()
+  expect anonymous().post("/forgot", address_of(name)).status() == 202
+  expect consistently(20s, () => since.outgoing_calls("MAIL").is_empty())
 }
 
 pub fn invitation_for(manager: TestClient, name: Str) -> Text {
@@ -75,6 +95,24 @@ pub fn hire(manager: TestClient, name: Str) -> TestClient {
   signed_in(name)
 }
 
+pub fn invite_many(manager: TestClient, count: Int) {
+  for i in 0..count {
+    expect manager.post("/staff", address_of("n{i}")).status() == 201
+  }
+}
+
+pub fn is_over_limit(manager: TestClient, name: Str) -> Bool {
+  is_conflict(manager.post("/staff", address_of(name)), "too_many_invitations")
+}
+
+// Adds a second manager, who removes the first.
+pub fn replace_boss() -> TestClient {
+  restart_with_manager("heir")
+  heir = signed_in("heir")
+  expect heir.delete("/staff/{id_of("boss")}").status() == 204
+  heir
+}
+
 pub fn add_scanner(boss: TestClient, label: Str) -> Reply {
   boss.post(
     "/scanners",
@@ -85,6 +123,8 @@ pub fn add_scanner(boss: TestClient, label: Str) -> Reply {
 pub fn scanner_with(added: Reply) -> TestClient {
   as_user(added.text_at("label")).with_header("authorization", "Bearer {added.text_at("key")}")
 }
+
+// ## Shelves
 
 pub fn save_product(
   manager: TestClient,
@@ -114,9 +154,6 @@ pub fn send_dated_count(scanner: TestClient, sku: Str, units: Int, at: Moment) -
   send_count_at(scanner, sku, units, "{at}")
 }
 
-// The time on the server's clock.
-pub fn now() -> Moment { Moment.from_ms(checkpoint().at) }
-
 pub fn put_out(client: TestClient, sku: Str, cases: Int) -> Reply {
   client.post("/products/{sku}/restocks", json.object().put("cases", cases).finish())
 }
@@ -125,6 +162,29 @@ pub fn undo(client: TestClient, sku: Str, cases: Int? = none) -> Reply {
   body: Text = if cases is some(count) { json.object().put("cases", count).finish() } else { "" }
   client.post("/products/{sku}/undo", body)
 }
+
+// The `on_shelf` and the pick's cases in a reply, which has to be a 200.
+pub fn level_and_pick(reply: Reply) -> (Int, Int) {
+  expect reply.status() == 200
+  (reply.int_at("count.on_shelf"), reply.int_at("pick.cases"))
+}
+
+// One page of a list, as in "beans:2 peas:1", with each shelf's number of cases.
+pub fn listed(client: TestClient, path: Str) -> Text {
+  page = client.get(path)
+  var lines = List<Text>()
+  for i in 0..page.int_at("items.size") {
+    lines.push("{page.text_at("items.{i}.sku")}:{page.int_at("items.{i}.pick.cases")}")
+  }
+
+  lines.join(" ")
+}
+
+pub fn hears_of_change(screen: OpenStream) -> Bool {
+  screen.read_for(2s).map(event => event.header("event")) == ["changed"]
+}
+
+// ## Trips
 
 pub fn start_trip(client: TestClient, max_cases: Int, aisle: Str? = none) -> Reply {
   var body = json.object().put("max_cases", max_cases)
@@ -138,6 +198,8 @@ pub fn finish_trip(client: TestClient, trip: Reply, no_stock: List<Text> = []) -
   client.post("/trips/{trip.text_at("id")}/finish", body.finish())
 }
 
+pub fn path_of(trip: Reply) -> Text { "/trips/{trip.text_at("id")}" }
+
 // A trip's lines, as in "beans:1/2", which is one case to put out, of two that were taken.
 pub fn lines_in(trip: Reply, path: Str = "lines") -> Text {
   var lines = List<Text>()
@@ -149,9 +211,7 @@ pub fn lines_in(trip: Reply, path: Str = "lines") -> Text {
   lines.join(" ")
 }
 
-pub fn hears_of_change(screen: OpenStream) -> Bool {
-  screen.read_for(2s).map(event => event.header("event")) == ["changed"]
-}
+// ## Stores to start from
 
 pub type Store { pub boss: TestClient, pub scanner: TestClient }
 
@@ -160,17 +220,6 @@ pub fn open_store() -> Store {
   boss = signed_in("boss")
   expect save_product(boss, "beans", 30, 12).status() == 201
   Store { boss, scanner: scanner_with(add_scanner(boss, "aisles")) }
-}
-
-// One page of a list, as in "beans:2 peas:1", with each shelf's number of cases.
-pub fn listed(client: TestClient, path: Str) -> Text {
-  page = client.get(path)
-  var lines = List<Text>()
-  for i in 0..page.int_at("items.size") {
-    lines.push("{page.text_at("items.{i}.sku")}:{page.int_at("items.{i}.pick.cases")}")
-  }
-
-  lines.join(" ")
 }
 
 pub type Shift {
@@ -200,44 +249,7 @@ pub fn on_shift(scene: fn(Shift)) {
 
 pub const first_picks = "beans:2 soup:3 rice:2"
 
-pub fn is_conflict(reply: Reply, code: Str) -> Bool {
-  reply.status() == 409 and reply.text_at("error") == code
-}
-
-pub fn path_of(trip: Reply) -> Text { "/trips/{trip.text_at("id")}" }
-
 // What's recorded as being on the shelves of beans, soup and rice.
 pub fn Shift.levels(self) -> List<Int> {
   ["beans", "soup", "rice"].map(sku => @boss.get("/products/{sku}").int_at("count.on_shelf"))
-}
-
-// The `on_shelf` and the pick's cases in a reply, which has to be a 200.
-pub fn level_and_pick(reply: Reply) -> (Int, Int) {
-  expect reply.status() == 200
-  (reply.int_at("count.on_shelf"), reply.int_at("pick.cases"))
-}
-
-// Adds a second manager, who removes the first.
-pub fn replace_boss() -> TestClient {
-  restart_with_manager("heir")
-  heir = signed_in("heir")
-  expect heir.delete("/staff/{id_of("boss")}").status() == 204
-  heir
-}
-
-// Asks for a code for this person, and sees that none is sent.
-pub fn expect_no_mail_for(name: Str) {
-  since = checkpoint()
-  expect anonymous().post("/forgot", address_of(name)).status() == 202
-  expect consistently(20s, () => since.outgoing_calls("MAIL").is_empty())
-}
-
-pub fn invite_many(manager: TestClient, count: Int) {
-  for i in 0..count {
-    expect manager.post("/staff", address_of("n{i}")).status() == 201
-  }
-}
-
-pub fn is_over_limit(manager: TestClient, name: Str) -> Bool {
-  is_conflict(manager.post("/staff", address_of(name)), "too_many_invitations")
 }
