@@ -25,7 +25,8 @@
 
 ### Counts
 - A count up to 2^63 - 1 is accepted, so a product's barcode that's scanned into the quantity is flagged. A larger one gets 400.
-- An `at` of null is the same as none. A count's time is kept to the microsecond, and the server's own times are whole milliseconds.
+- An `at` of null is the same as none. Neither a count's age nor a change to the product makes it out of date.
+- A count's time is shown in UTC and kept to the microsecond, and the server's own times are whole milliseconds.
 - A count that's the same as the present one, in its units, time and scanner, changes nothing unless it clears `no_stock`, so screens get no event.
 - Setting the server's clock back doesn't let an older count in. So once a fast server clock is put right, it blocks dated counts of every shelf that was restocked or counted meanwhile, until that time comes round. A count with no `at` is still taken, and frees a shelf that was only counted. A restock stops blocking if it's taken back whole.
 
@@ -36,7 +37,8 @@
   - The pack size is changed before the report, which is then taken at the new size.
 - A restock belongs to a person and not to a session, and can be taken back at any age. Once they've been removed only a manager can do that, even if they're hired again.
 - An undo doesn't bring back a count that was refused because of the restock. That count can be sent again.
-- If an earlier version finished a line with no cases, that ends the chance to undo only if it was `no_stock`, since a line that had fallen to 0 left no trace.
+- A line that's finished with no cases ends the chance to undo, but the restock before it still makes a late count out of date. Canceling a trip leaves an undo possible.
+- Staff get `nothing_to_undo` before any 403, and 403 before `too_many_cases` or `cases_unknown`.
 
 ### Trips
 - A trip belongs to a person and not to a session, so logging out or resetting a password leaves it open.
@@ -51,6 +53,6 @@
 - An unaccepted invitation counts toward the limit of the manager who last sent it, even after its week is up. A manager who's at or over the limit can still send one of their own again, but can't take over another manager's.
 - A reset code lasts an hour, and using it signs that person out everywhere. Nobody is mailed a second reset code within ten minutes of an unused one, and the second ends the first.
 - A manager can remove anyone else, including another manager, without giving a password, but not themselves.
-- Removing a manager also removes those whom they were the last to invite and who haven't accepted yet. To keep such an invitation, send it again first. One with no recorded sender, from an earlier version, ends when any manager is removed.
+- Removing a manager also removes those whom they were the last to invite and who haven't accepted yet. To keep such an invitation, send it again first.
 - The settings add an address as a manager only once, so a restart doesn't bring a removed one back or undo a reset.
 - The store may have 1,000 scanners' keys, and each works until it's revoked.
